@@ -1,0 +1,53 @@
+// These tests run the real server on a simulated network, disk and clock.
+import json
+import server/access_test { Customer }
+import server/request_search
+import server/scenarios { Reply, TestClient, anonymous, as_user }
+
+fn with_server(scenario: fn()) { scenarios.run(main, scenario) }
+
+fn sign_up(name: Str) -> TestClient {
+  as_user(name).with_login(anonymous().post("/join", "name={name}&password={name}+password", :form))
+}
+
+fn log_in(name: Str) -> TestClient {
+  as_user(name)
+    .with_login(anonymous().post("/login", "name={name}&password={name}+password", :form))
+}
+
+fn sides(red: [Str], blue: [Str]) -> Text {
+  json.object().put("red", red).put("blue", blue).finish()
+}
+
+fn is_refused(reply: Reply, status: Int, code: Str) -> Bool {
+  reply.status() == status and reply.text_at("error") == code
+}
+
+test "a match is arranged by the players' names" with scenarios {
+  with_server(() => {
+    (ann, _) = (sign_up("ann"), sign_up("bo"))
+    expect ann.post("/matches", sides(["ann"], ["Bo"])).status() == 201
+    expect is_refused(ann.post("/matches", sides(["ann"], ["ANN"])), 400, "named_twice")
+    expect is_refused(ann.post("/matches", sides(["ann"], ["cy"])), 400, "unknown_name")
+    expect anonymous().post("/matches", sides(["ann"], ["bo"])).status() == 401
+  })
+}
+
+// A customer here is a group of people who share a match.
+fn set_up_customer(name: Str) -> Customer {
+  (host, spare, _) = (sign_up(name), log_in(name), sign_up("{name}-rival"))
+  expect host.post("/matches", sides([name], ["{name}-rival"])).status() == 201
+  Customer { people: [host], leavers: [(spare, spare.new_request("POST", "/logout", ""))] }
+}
+
+test "no route lets an outsider see or change a match" with scenarios {
+  set_time_limit(5m)
+
+  // This route's inputs are members' names, and any member may be invited.
+  access_test.run(with_server, set_up_customer, [:shared("POST /matches")])
+}
+
+// This fails if a generated request breaks a rule in state.stet, causes a panic or gets a 500.
+test "no sequence of requests breaks a rule" (seed: request_search.Seed) with scenarios {
+  request_search.run(with_server, seed, set_up_customer)
+}

@@ -1,0 +1,23 @@
+// These tests break each rule in `State.rules` on purpose. The routes never do, so nothing else
+// would notice if a rule were weakened or removed.
+import ./matches { Person }
+
+fn person(name: Str) -> Person { Person { id: name, name } }
+
+fn invitation() -> Match { Match("ann", [person("ann")], [person("bo")]) }
+
+// Returns whether the rules let this user turn `was` into `now`.
+fn is_allowed(user_id: Str, was: Match?, now: Match?) -> Bool {
+  var before = State {}, tx = saved_state.fake_tx(user_id, Moment.epoch())
+  if was is some(contest) { before.matches.put("m", contest) }
+  var after = copy before
+  if now is some(contest) { after.matches.put("m", contest) } else { after.matches.remove("m") }
+  saved_state.run_rules(before, after, edit tx)
+  tx.broken_rule is none
+}
+
+test "only the people in a match can change it" {
+  expect is_allowed("ann", none, invitation())
+  expect not is_allowed("eve", none, invitation())
+  expect not is_allowed("eve", invitation(), none)
+}
