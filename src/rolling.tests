@@ -1,0 +1,98 @@
+import random
+
+fn piece(x_mm: Int, y_mm: Int, softness: Softness = :medium) -> Piece {
+  Piece { spot: Spot { x: x_mm * millimetre, y: y_mm * millimetre }, softness }
+}
+
+fn straight(strength: Strength, softness: Softness = :medium) -> Throw {
+  Throw { direction: 0, strength, softness }
+}
+
+fn is_near(spot: Spot?, x_mm: F64, y_mm: F64, within_mm: F64) -> Bool {
+  found = spot else return false
+  (F64(found.x) / 1000.0 - x_mm).abs() <= within_mm
+    and (F64(found.y) / 1000.0 - y_mm).abs() <= within_mm
+}
+
+test "on an empty court, a ball stops within 6 mm of where it was aimed" (
+  box: ThrowingBox,
+  throw: Throw,
+) {
+  (angle, distance) = (F64(throw.direction).to_radians(), F64(throw.strength) * 100.0)
+  (x, y) = (F64(box) * 1000.0 - 500.0 + distance * angle.sin(), distance * angle.cos() - 100.0)
+  clearance = min(min(x, 6000.0 - x), 10_000.0 - y) - 43.0
+  stop = roll([], box, throw).thrown
+  if clearance > 6.0 { expect is_near(stop, x, y, 6.0) }
+  if clearance < -6.0 { expect stop is none }
+}
+
+// With restitution e, the struck ball gets (1 + e) / 2 of the speed and the other keeps the rest.
+// A ball rolls in proportion to the square of its speed.
+test "a head-on collision follows the textbook" {
+  (thrown, struck, e) = each(
+    (Softness.hard, Softness.hard, 0.9),
+    (Softness.hard, Softness.soft, 0.475),
+    (Softness.medium, Softness.medium, 0.45),
+    (Softness.soft, Softness.soft, 0.05),
+  )
+  landing = roll([piece(2_500, 3_986, struck)], 3, straight(70, thrown))  // 3 m is left at contact.
+  expect is_near(landing.others[0], 2500.0, 3986.0 + 3000.0 * ((1.0 + e) / 2.0).powi(2), 15.0)
+  expect is_near(landing.thrown, 2500.0, 3900.0 + 3000.0 * ((1.0 - e) / 2.0).powi(2), 15.0)
+}
+
+test "a glancing blow sends the balls to opposite sides" {
+  landing = roll([piece(2_550, 4_000)], 3, straight(60))
+  expect landing.others[0] is some(struck) and struck.x > 2_800 * millimetre
+  expect landing.thrown is some(thrown) and thrown.x < 2_300 * millimetre
+}
+
+test "a ball that just misses leaves the other alone" {
+  bystander = piece(2_587, 4_000)
+  expect roll([bystander], 3, straight(60)).others == [some(bystander.spot)]
+}
+
+test "a blow passes along a row of hard balls" {
+  row = [piece(2_500, 4_000, :hard), piece(2_500, 4_086, :hard), piece(2_500, 4_172, :hard)]
+  landing = roll(row, 3, straight(70, :hard))
+  expect landing.others[2] is some(last) and last.y > 6 * metre
+  expect landing.others[0] is some(first) and first.y < 4_100 * millimetre
+}
+
+test "a ball can be knocked out, and one that's stopped behind the throwing line is out" {
+  landing = roll([piece(2_500, 9_000, :hard)], 3, straight(130, :hard))
+  expect landing.others[0] is none and landing.thrown is not none
+  expect roll([piece(2_500, 0, :hard)], 3, straight(10, :hard)).thrown is none
+}
+
+// Twelve balls that touch or nearly touch, so that most throws set off a chain of collisions.
+fn cluster(seed: u64) -> List<Piece> {
+  var rng = random.new(seed)
+  (left, front, pitch) = (2_300 + rng.below(100), rng.below(3_000), 86 + rng.below(20))
+  List.filled_by(
+    12,
+    index => piece(left + index % 4 * pitch, front + index / 4 * pitch, Softness.all[rng.below(3)]),
+  )
+}
+
+type Narrow = Int where -4 <= it <= 4
+
+test "a throw into a cluster leaves no overlap, and moves no ball farther than it could roll itself" (
+  seed: u64,
+  direction: Narrow,
+  strength: Strength,
+  softness: Softness,
+) {
+  pieces = cluster(seed)
+  landing = roll(pieces, 3, Throw { direction, strength, softness })
+  spots = (landing.others + [landing.thrown]).filter_map(spot => spot)
+  for index, spot in spots {
+    expect spot.is_in_play() and not spots[..index].any(other => other.overlaps(spot))
+  }
+
+  var moved = 0
+  for index, spot in landing.others {
+    if spot is some(stop) { moved += stop.squared_distance(pieces[index].spot).isqrt() }
+  }
+
+  expect moved <= strength * metre / 10
+}
