@@ -77,7 +77,7 @@ pub type JackFate = untouched | moved | put_back
 
 // Makes the throw for the side whose turn it is.
 pub fn End.play(edit self, box: ThrowingBox, throw: Throw) -> Outcome uses nothing {
-  require @next_side() is not none
+  proved require @next_side() is not none
 
   // A throw uses up one ball of the side whose turn it was, and the jack uses none.
   claim every side: Side {
