@@ -33,11 +33,44 @@ test "a match is arranged by the players' names" with scenarios {
   })
 }
 
+// Arranges a match that the first red player hosts, and returns its path.
+fn invite(host: TestClient, red: [Str], blue: [Str]) -> Text {
+  "/matches/{host.post("/matches", sides(red, blue)).text_at("id")}"
+}
+
+test "a match begins when its guests accept, and is hidden from everyone else" with scenarios {
+  with_server(() => {
+    (ann, bo, eve) = (sign_up("ann"), sign_up("bo"), sign_up("eve"))
+    path = invite(ann, ["ann"], ["bo"])
+    expect bo.get(path).text_at("stage") == "inviting" and bo.get(path).int_at("ends") == 4
+    expect eve.get(path).status() == 404 and eve.post("{path}/accept", "").status() == 404
+    expect eve.get("/matches").int_at("matches.size") == 0
+
+    expect bo.post("{path}/accept", "").text_at("stage") == "playing"
+    expect is_refused(bo.post("{path}/accept", ""), 409, "not_invited")
+  })
+}
+
+test "matches are listed newest first, in pages, and by role" with scenarios {
+  with_server(() => {
+    (ann, bo) = (sign_up("ann"), sign_up("bo"))
+    (older, newer) = (invite(ann, ["ann"], ["bo"]), invite(bo, ["bo"], ["ann"]))
+    first = ann.get("/matches?limit=1")
+    expect newer.ends_with(first.text_at("matches.0.id"))
+    expect older.ends_with(ann.get("/matches?from={first.text_at("next")}").text_at("matches.0.id"))
+
+    (role, path) = each(("player", older), ("invited", newer))
+    listed = ann.get("/matches?role={role}")
+    expect listed.int_at("matches.size") == 1 and path.ends_with(listed.text_at("matches.0.id"))
+  })
+}
+
 // A customer here is a group of people who share a match.
 fn set_up_customer(name: Str) -> Customer {
-  (host, spare, _) = (sign_up(name), log_in(name), sign_up("{name}-rival"))
-  expect host.post("/matches", sides([name], ["{name}-rival"])).status() == 201
-  Customer { people: [host], leavers: [(spare, spare.new_request("POST", "/logout", ""))] }
+  (host, spare, rival) = (sign_up(name), log_in(name), sign_up("{name}-rival"))
+  path = invite(host, [name], ["{name}-rival"])
+  expect rival.post("{path}/accept", "").status() == 200
+  Customer { people: [host, rival], leavers: [(spare, spare.new_request("POST", "/logout", ""))] }
 }
 
 test "no route lets an outsider see or change a match" with scenarios {

@@ -4,20 +4,67 @@ import json { Json }
 import server/http { Created, Reply, Request, Response, SignedIn }
 import server/saved_state { Tx }
 import server/verbs { Verbs }
-import ./matches { Match, Person, Refusal }
+import ./games { EndCount }
+import ./matches { Match, Person, Refusal, Role }
 import ./state { database }
+import ./visits { Summary, Visit }
 
-pub fn add_routes(edit router: http.Router<Text>) { router.write("POST /matches", create) }
+pub fn add_routes(edit router: http.Router<Text>) {
+  router.write("POST /matches", create)
+  router.read("GET /matches", list)
+  router.read("GET /matches/:id", visit)
+  router.write("POST /matches/:id/accept", accept)
+}
 
-data NewMatch is Json { red: List<Text>, blue: List<Text> }
-data MatchId is Json { id: Text }
+data NewMatch is Json { red: List<Text>, blue: List<Text>, ends: EndCount = 4 }
 
 fn create(caller: SignedIn<Text>, request: Request, new: NewMatch) -> Response {
   database.write(request, caller, (state, tx) => {
     red = new.red.map(name => find_person(tx, name))
     blue = new.blue.map(name => find_person(tx, name))
-    contest = Match(tx.user_id, red, blue) catch refusal { fail to_error(refusal) }
-    Created(MatchId { id: state.add_match(edit tx, contest) }).respond()
+    contest = Match(tx.user_id, red, blue, new.ends) catch refusal { fail to_error(refusal) }
+    id = state.add_match(edit tx, contest)
+    Created(Visit(id, contest, tx.user_id)).respond()
+  })
+}
+
+type PageSize = Int where 1 <= it <= 100
+data Wanted is http.Query { role: Role?, from: Text = "", limit: PageSize = 20 }
+
+data MatchList { matches: List<Summary>, next: Text? }
+MatchList is Json { writes_null = true }
+
+fn list(caller: SignedIn<Text>, request: Request, wanted: Wanted) -> MatchList {
+  database.read(request, state => {
+    page = state.matches_for(caller, wanted.role, wanted.from, wanted.limit)
+    MatchList {
+      matches: page.items.map(((id, contest)) => Summary(id, contest, caller.id)),
+      next: page.next,
+    }
+  })
+}
+
+fn visit(caller: SignedIn<Text>, request: Request, id: Str) -> Visit {
+  database.read(request, state => Visit(id, state.match_for(caller, id), caller.id))
+}
+
+fn accept(caller: SignedIn<Text>, request: Request, id: Str) -> Response {
+  act(caller, request, id, (contest, tx) => contest.accept(tx.user_id))
+}
+
+// Changes a match, and replies with a fresh visit to it.
+inline fn act(
+  caller: SignedIn<Text>,
+  request: Request,
+  id: Str,
+  action: fn(edit Match, Tx) fails Refusal,
+) -> Response {
+  database.write(request, caller, (state, tx) => {
+    changed = state.change_match(tx, id, contest => {
+      action(edit contest, tx) catch refusal { fail to_error(refusal) }
+    })
+
+    http.json_of(200, Visit(id, changed, tx.user_id))
   })
 }
 

@@ -1,9 +1,23 @@
 // The stored data, and the rules that every change to it has to follow.
+import error
+import server/http { SignedIn }
 import server/saved_state { Tx }
 import server/store
-import ./matches { Match }
+import ./matches { Match, Role }
 
-pub type State { matches: store.Table<Text, Match> = store.Table() }
+pub data MatchIndexes { person: store.Index<Text>, role: store.Index<(Text, Text)> }
+
+pub MatchIndexes is store.Indexes<Text, Match> {
+  fn add_keys(edit self, _id: Text, contest: Match) {
+    for (person_id, role) in contest.roles() {
+      @person.add(person_id)
+      @role.add((person_id, role.name))
+    }
+  }
+}
+
+// The table is private, so a handler can only reach a match through the functions below.
+pub type State { matches: store.Table<Text, Match, store.InMemory, MatchIndexes> = store.Table() }
 pub State is store.Tables
 
 pub const database = saved_state.Database<State>.new()
@@ -15,10 +29,18 @@ pub State is saved_state.Stored {
     State { matches } = after  // A new table won't compile until it's listed here.
 
     only_insiders = matches.all_changes(before.matches, (_, was, now) => {
-      (was else now) is some(contest) and contest.has_player(tx.user_id)
+      (was else now) is some(contest) and contest.includes(tx.user_id)
     })
 
     tx.guard_rule("only the people in a match can change it", only_insiders)
+
+    // Invitations don't count, or others could use up someone's room.
+    playing = matches.count_by(it => it.role, (tx.user_id, Role.player.name))
+    tx.guard_rule(
+      "a member plays in at most 1,000 matches",
+      playing <= 1_000,
+      message: "You are in too many matches. Leave an old one first.",
+    )
   }
 }
 
@@ -27,4 +49,41 @@ pub fn State.add_match(edit self, edit tx: Tx, take contest: Match) -> Text {
   id = tx.new_id()
   @matches.insert(id, contest)
   id
+}
+
+// To an outsider, a match doesn't exist.
+pub fn State.match_for(self, caller: SignedIn<Text>, id: Str) -> Match {
+  @find_match(caller.id, id)
+}
+
+// The caller's matches, newest first. With a role, it's only those where they have that role.
+pub fn State.matches_for(
+  self,
+  caller: SignedIn<Text>,
+  role: Role?,
+  cursor: Str,
+  limit: Int,
+) -> store.Page<(Text, Match)> {
+  rows = if role is some(wanted) {
+    @matches.all_with_key(it => it.role, (caller.id, wanted.name))
+  } else {
+    @matches.all_with_key(it => it.person, caller.id)
+  }
+
+  rows.reversed().page(cursor, limit, (id, contest) => (id, contest))
+}
+
+// Returns the match as it is after the change.
+pub fn State.change_match<E>(edit self, tx: Tx, id: Str, change: fn(edit Match) fails E) -> Match {
+  var contest = @find_match(tx.user_id, id)
+  change(edit contest)
+  @matches.put(id, contest)
+  contest
+}
+
+fn State.find_match(self, person_id: Str, id: Str) -> Match {
+  claim if succeeds { result.includes(person_id) }
+
+  if @matches.get(id) is some(contest) and contest.includes(person_id) { return contest }
+  fail error.not_found()
 }

@@ -4,7 +4,7 @@ import ./matches { Person }
 
 fn person(name: Str) -> Person { Person { id: name, name } }
 
-fn invitation() -> Match { Match("ann", [person("ann")], [person("bo")]) }
+fn invitation() -> Match { Match("ann", [person("ann")], [person("bo")], 1) }
 
 // Returns whether the rules let this user turn `was` into `now`.
 fn is_allowed(user_id: Str, was: Match?, now: Match?) -> Bool {
@@ -20,4 +20,15 @@ test "only the people in a match can change it" {
   expect is_allowed("ann", none, invitation())
   expect not is_allowed("eve", none, invitation())
   expect not is_allowed("eve", invitation(), none)
+}
+
+test "a member plays in at most 1,000 matches, however many they're invited to" {
+  var before = State {}
+  for number in 0..1_000 { before.matches.put("{number}", invitation()) }
+
+  (host, guest) = each(("ann", "bo"), ("bo", "ann"))
+  var after = copy before, tx = saved_state.fake_tx(host, Moment.epoch())
+  _ = after.add_match(edit tx, Match(host, [person(host)], [person(guest)], 1))
+  saved_state.run_rules(before, after, edit tx)
+  expect (tx.broken_rule is none) == (host == "bo")
 }

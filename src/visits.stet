@@ -1,0 +1,57 @@
+// What a client is sent about a match. These types are apart from the stored ones, so that nothing
+// stored is sent by accident.
+import json { Json }
+import ./court { Side }
+import ./ends
+import ./matches { Match, Stage }
+
+pub data Score is Json { red: Int, blue: Int }
+
+pub data Player { name: Text, side: Side, is_you: Bool, has_accepted: Bool }
+pub Player is Json { writes_null = true }
+
+// A match as it appears in a list.
+pub data Summary is Json { id: Text, stage: Stage, players: List<Player>, score: Score }
+
+pub fn Summary.new(id: Str, contest: Match, viewer_id: Str) -> Summary {
+  Summary {
+    id,
+    stage: contest.stage(),
+    players: players(contest, viewer_id),
+    score: score(contest),
+  }
+}
+
+pub data Visit { id: Text, stage: Stage, players: List<Player>, end: Int, ends: Int, score: Score }
+
+pub Visit is Json { writes_null = true }
+
+pub fn Visit.new(id: Str, contest: Match, viewer_id: Str) -> Visit {
+  Visit {
+    id,
+    stage: contest.stage(),
+    players: players(contest, viewer_id),
+    end: contest.game.end_number(),
+    ends: contest.game.end_count,
+    score: score(contest),
+  }
+}
+
+fn score(contest: Match) -> Score {
+  Score { red: contest.game.score(:red), blue: contest.game.score(:blue) }
+}
+
+fn players(contest: Match, viewer_id: Str) -> List<Player> {
+  var listed = List<Player>()
+  for at, seat in contest.seats {
+    person = seat.person()
+    listed.push(Player {
+      name: person.name,
+      side: ends.side_at(at),
+      is_you: person.id == viewer_id,
+      has_accepted: seat is :taken(_),
+    })
+  }
+
+  listed
+}
