@@ -74,7 +74,7 @@ pub fn Draft.with_choice(self, option: Int) -> Draft? {
     :ready(_) => 0
   }
 
-  if 1 <= option <= option_count { Draft { picks: @picks + [option - 1] } } else { none }
+  if 1 <= option <= option_count { Draft { picks: (copy @picks) + [option - 1] } } else { none }
 }
 
 // Returns none if nothing has been chosen.

@@ -1,7 +1,10 @@
 // A match: who sits where, and what each of them may do.
 import json { Json }
 import server/store
+import ./drafts { Draft }
+import ./ends
 import ./games { EndCount, Game }
+import ./rolling { ThrowingBox }
 
 pub data Person { id: Text, name: Text }
 
@@ -16,7 +19,18 @@ pub fn Seat.person(self) -> Person {
 // Seats run from left to right, and alternate between red and blue.
 pub type Seats = List<Seat> where it.size == 2 or it.size == 4 or it.size == 6
 
-pub type Match { pub readonly seats: Seats, pub readonly game: Game }
+// One player is up at a time, and `draft` is their throw. So nothing on the court can change while
+// they choose.
+//
+// `step` goes up with each choice and release, and a request has to quote it. That stops a repeated
+// press from counting twice, and a throw from being released after it has changed.
+pub type Match {
+  pub readonly seats: Seats,
+  pub readonly game: Game,
+  pub readonly draft: Draft = Draft(),
+  pub readonly step: Size = 0,
+}
+
 pub Match is store.Row
 pub Match is Equal
 
@@ -26,6 +40,11 @@ pub table Refusal | status: u16 | message: Literal {
   named_twice     | 400         | "A player can be named only once."
   host_not_named  | 400         | "Name yourself on one of the sides."
   not_invited     | 409         | "You have no open invitation to this match."
+  not_your_turn   | 403         | "It isn't your turn."
+  old_step        | 409         | "The throw has changed since you looked, so nothing was done. Look again."
+  no_such_option  | 400         | "That option isn't on the list."
+  nothing_chosen  | 409         | "There is no choice to go back on."
+  not_ready       | 409         | "The throw isn't ready. Finish choosing first."
 }
 
 // The host takes a seat at once, and everyone else is invited.
@@ -73,4 +92,53 @@ pub fn Match.accept(edit self, id: Str) {
   at = @seats.find_where(seat => seat is :invited(person) and person.id == id)
     else fail Refusal.not_invited
   @seats[at] = :taken(@seats[at].person())
+}
+
+// The players take the middle boxes.
+pub fn Match.box_of(self, seat: Size) -> ThrowingBox { 4 - @seats.size / 2 + seat }
+
+// The seat of the player who's up, while the match is being played.
+pub fn Match.seat_up(self) -> Size? {
+  claim (result is not none) == (@stage() == :playing)
+  claim if result is some(seat) {
+    seat < @seats.size and @game.end.next_side() == ends.side_at(seat)
+  }
+
+  if @stage() != :playing { return none }
+  side = try @game.end.next_side()
+  rank = @game.end.rotation(side) % (@seats.size / 2)
+  2 * rank + if side == :red { 0 } else { 1 }
+}
+
+pub fn Match.is_up(self, id: Str) -> Bool {
+  @seat_up() is some(at) and @seats[at] is :taken(player) and player.id == id
+}
+
+pub fn Match.may_prepare(self, id: Str) -> Bool { @is_up(id) }
+
+pub fn Match.choose(edit self, id: Str, step: Int, option: Int) {
+  @check_preparer(id, step)
+  @draft = @draft.with_choice(option) else fail Refusal.no_such_option
+  @step += 1
+}
+
+pub fn Match.go_back(edit self, id: Str, step: Int) {
+  @check_preparer(id, step)
+  @draft = @draft.without_last_choice() else fail Refusal.nothing_chosen
+  @step += 1
+}
+
+fn Match.check_preparer(self, id: Str, step: Int) {
+  if not @may_prepare(id) { fail Refusal.not_your_turn }
+  if step != @step { fail Refusal.old_step }
+}
+
+// This can't read a clock or a random number, so the choices alone decide where the ball goes.
+pub fn Match.release(edit self, id: Str, step: Int) uses nothing {
+  @check_preparer(id, step)
+  throw = @draft.throw() else fail Refusal.not_ready
+  seat = @seat_up() else panic("a player is up")
+  @game.play(seat, @box_of(seat), throw)
+  @draft = Draft()
+  @step += 1
 }

@@ -1,3 +1,6 @@
+import ./drafts { options_for }
+import ./rolling { Throw }
+
 fn people(names: Str) -> List<Person> { names.words().map(name => Person { id: name, name }) }
 
 test "the sides alternate, and only the host is seated at first" {
@@ -23,4 +26,73 @@ test "play begins once everyone has accepted" {
 
   expect pairs.stage() == :playing
   expect pairs.accept(each("bo", "eve")) fails :not_invited
+}
+
+// A match that everyone has accepted. The sides' names are separated by spaces.
+pub fn started(red: Str, blue: Str, end_count: EndCount = 1) -> Match {
+  everyone = people(red) + people(blue)
+  var contest = Match(everyone[0].id, people(red), people(blue), end_count)
+  for guest in everyone[1..] { contest.accept(guest.id) }
+  contest
+}
+
+pub fn name_up(contest: Match) -> Text {
+  contest.seats[contest.seat_up() else panic("nobody is up")].person().name
+}
+
+pub fn prepare(edit contest: Match, id: Str, throw: Throw) {
+  for option in options_for(throw) { contest.choose(id, contest.step, option) }
+}
+
+// Has whoever is up make this throw.
+pub fn make(edit contest: Match, throw: Throw) {
+  name = name_up(contest)
+  prepare(edit contest, name, throw)
+  contest.release(name, contest.step)
+}
+
+pub const straight = Throw { direction: 0, strength: 50, softness: :medium }
+pub const wild = Throw { direction: -62, strength: 130, softness: :medium }
+
+test "teammates share their side's balls, and the jack moves along the seats" {
+  var teams = started("a c e", "b d f", 3), order = List<Text>()
+  while teams.stage() == :playing {
+    order.push(name_up(teams))
+    make(edit teams, if teams.game.end.court is none { straight } else { wild })
+  }
+
+  expect order.chunks(13).map(end => end.join(""))
+    == ["aaceacebdfbdf", "bbdfbdfaceace", "cceaceadfbdfb"]
+}
+
+test "the players stand in the middle boxes" {
+  expect (started("a", "b").box_of(0), started("a", "b").box_of(1)) == (3, 4)
+  expect (started("a c", "b d").box_of(0), started("a c", "b d").box_of(3)) == (2, 5)
+  expect (started("a c e", "b d f").box_of(0), started("a c e", "b d f").box_of(5)) == (1, 6)
+}
+
+test "only the player who's up can choose, go back or release" {
+  var pairs = started("ann cy", "bo di")
+  prepare(edit pairs, "ann", straight)
+  other = each("cy", "bo", "eve")
+  expect pairs.choose(other, pairs.step, 1) fails :not_your_turn
+  expect pairs.go_back(other, pairs.step) fails :not_your_turn
+  expect pairs.release(other, pairs.step) fails :not_your_turn
+}
+
+test "nobody can throw until everyone has accepted" {
+  var early = Match("ann", people("ann"), people("bo"), 1)
+  expect early.choose("ann", 0, 1) fails :not_your_turn
+}
+
+test "a repeated press counts once, and an unfinished throw can't be released" {
+  var singles = started("ann", "bo")
+  expect singles.go_back("ann", 0) fails :nothing_chosen
+  expect singles.choose("ann", 0, 6) fails :no_such_option
+  singles.choose("ann", 0, 3)
+  expect singles.choose("ann", 0, 3) fails :old_step
+  expect singles.release("ann", 1) fails :not_ready
+  singles.go_back("ann", 1)
+  expect singles.go_back("ann", 1) fails :old_step
+  expect singles.draft == Draft()
 }

@@ -34,6 +34,16 @@ pub State is saved_state.Stored {
 
     tx.guard_rule("only the people in a match can change it", only_insiders)
 
+    only_the_player_throws = matches.all_changes(before.matches, (_, was, now) => {
+      (some(earlier), some(later)) = (was, now) else return true
+      later.game == earlier.game or earlier.is_up(tx.user_id)
+    })
+
+    tx.guard_rule(
+      "only the player who's up can change the court or the score",
+      only_the_player_throws,
+    )
+
     // Invitations don't count, or others could use up someone's room.
     playing = matches.count_by(it => it.role, (tx.user_id, Role.player.name))
     tx.guard_rule(

@@ -1,6 +1,6 @@
 // These tests break each rule in `State.rules` on purpose. The routes never do, so nothing else
 // would notice if a rule were weakened or removed.
-import ./matches { Person }
+import ./matches { Person, make, started, straight }
 
 fn person(name: Str) -> Person { Person { id: name, name } }
 
@@ -31,4 +31,12 @@ test "a member plays in at most 1,000 matches, however many they're invited to" 
   _ = after.add_match(edit tx, Match(host, [person(host)], [person(guest)], 1))
   saved_state.run_rules(before, after, edit tx)
   expect (tx.broken_rule is none) == (host == "bo")
+}
+
+test "only the player who's up can change the court or the score" {
+  was = started("ann cy", "bo di")
+  var now = copy was
+  make(edit now, straight)
+  expect is_allowed("ann", was, now)
+  expect not is_allowed(each("cy", "bo"), was, now)
 }
