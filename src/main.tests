@@ -1,8 +1,12 @@
 // These tests run the real server on a simulated network, disk and clock.
 import json
+import tasks
 import server/access_test { Customer }
 import server/request_search
-import server/scenarios { Reply, TestClient, anonymous, as_user }
+import server/scenarios { Reply, TestClient, anonymous, as_user, day, kill, start, wait }
+import ./drafts { options_for }
+import ./matches { straight, wild }
+import ./rolling { Throw }
 
 fn with_server(scenario: fn()) { scenarios.run(main, scenario) }
 
@@ -65,11 +69,89 @@ test "matches are listed newest first, in pages, and by role" with scenarios {
   })
 }
 
+// Starts a match of Ann against Bo, and returns their clients and its path.
+fn singles() -> (TestClient, TestClient, Text) {
+  (ann, bo) = (sign_up("ann"), sign_up("bo"))
+  path = invite(ann, ["ann"], ["bo"])
+  expect bo.post("{path}/accept", "").status() == 200
+  (ann, bo, path)
+}
+
+fn at_step(step: Int) -> Text { json.object().put("step", step).finish() }
+
+fn choice(step: Int, option: Int) -> Text {
+  json.object().put("step", step).put("option", option).finish()
+}
+
+// Makes the choices for a throw, and returns the step at which it's ready.
+fn prepare(client: TestClient, path: Str, throw: Throw) -> Int {
+  var step = client.get(path).int_at("menu.step")
+  for option in options_for(throw) {
+    step = client.post("{path}/choose", choice(step, option)).int_at("menu.step")
+  }
+
+  step
+}
+
+fn make(client: TestClient, path: Str, throw: Throw) -> Reply {
+  reply = client.post("{path}/release", at_step(prepare(client, path, throw)))
+  expect reply.status() == 200
+  reply
+}
+
+test "an end is played and scored, and a side with no balls is skipped" with scenarios {
+  with_server(() => {
+    (ann, bo, path) = singles()
+    _ = make(ann, path, straight)
+    expect make(ann, path, Throw { ..straight, strength: 45 }).json_at("menu") == "null"
+    expect is_refused(ann.post("{path}/choose", choice(16, 1)), 403, "not_your_turn")
+
+    // Blue lies farther away throughout, so Bo throws until his balls are gone.
+    for _ in 0..6 { _ = make(bo, path, wild) }
+    for strength in [40, 35] { _ = make(ann, path, Throw { ..straight, strength }) }
+    for _ in 0..3 { _ = make(ann, path, wild) }
+
+    visit = bo.get(path)
+    expect visit.json_at("score") == `{"red":3,"blue":0}` and visit.int_at("end") == 2
+    expect visit.text_at("menu.question") == "Which way should the jack go?"
+  })
+}
+
+test "when a press is sent several times at once, it counts once" with scenarios {
+  with_server(() => {
+    (ann, _, path) = singles()
+    step = prepare(ann, path, straight)
+    action = each("release", "back")
+    statuses = simulate(only: [], () => {
+      tasks.map_index(3, _ => ann.post("{path}/{action}", at_step(step)).status())
+    })
+
+    expect statuses.sorted() == [200, 409, 409] and ann.get(path).int_at("menu.step") == step + 1
+  })
+}
+
+test "whatever fails, an acknowledged throw is kept, and a retry doesn't throw again"
+    with scenarios {
+  with_server(() => {
+    (ann, _, path) = singles()
+    step = prepare(ann, path, straight)
+    reply = simulate(() => ann.post("{path}/release", at_step(step)))
+
+    retry = ann.post("{path}/release", at_step(step))
+    if reply.end is :status(200) { expect is_refused(retry, 409, "old_step") }
+    visit = ann.get(path)
+    expect visit.int_at("menu.step") == step + 1
+    expect visit.text_at("menu.question") == "Which way should the ball go?"
+  })
+}
+
 // A customer here is a group of people who share a match.
 fn set_up_customer(name: Str) -> Customer {
   (host, spare, rival) = (sign_up(name), log_in(name), sign_up("{name}-rival"))
   path = invite(host, [name], ["{name}-rival"])
   expect rival.post("{path}/accept", "").status() == 200
+  _ = make(host, path, straight)
+  expect host.post("{path}/back", at_step(prepare(host, path, straight))).status() == 200
   Customer { people: [host, rival], leavers: [(spare, spare.new_request("POST", "/logout", ""))] }
 }
 

@@ -14,6 +14,9 @@ pub fn add_routes(edit router: http.Router<Text>) {
   router.read("GET /matches", list)
   router.read("GET /matches/:id", visit)
   router.write("POST /matches/:id/accept", accept)
+  router.write("POST /matches/:id/choose", choose)
+  router.write("POST /matches/:id/back", go_back)
+  router.write("POST /matches/:id/release", release)
 }
 
 data NewMatch is Json { red: List<Text>, blue: List<Text>, ends: EndCount = 4 }
@@ -50,6 +53,21 @@ fn visit(caller: SignedIn<Text>, request: Request, id: Str) -> Visit {
 
 fn accept(caller: SignedIn<Text>, request: Request, id: Str) -> Response {
   act(caller, request, id, (contest, tx) => contest.accept(tx.user_id))
+}
+
+data Choice is Json { step: Int, option: Int }
+data AtStep is Json { step: Int }
+
+fn choose(caller: SignedIn<Text>, request: Request, id: Str, choice: Choice) -> Response {
+  act(caller, request, id, (contest, tx) => contest.choose(tx.user_id, choice.step, choice.option))
+}
+
+fn go_back(caller: SignedIn<Text>, request: Request, id: Str, at: AtStep) -> Response {
+  act(caller, request, id, (contest, tx) => contest.go_back(tx.user_id, at.step))
+}
+
+fn release(caller: SignedIn<Text>, request: Request, id: Str, at: AtStep) -> Response {
+  act(caller, request, id, (contest, tx) => contest.release(tx.user_id, at.step))
 }
 
 // Changes a match, and replies with a fresh visit to it.

@@ -4,10 +4,11 @@ import json { Json }
 import ./court { Side }
 import ./ends
 import ./matches { Match, Stage }
+import ./menus { Menu }
 
 pub data Score is Json { red: Int, blue: Int }
 
-pub data Player { name: Text, side: Side, is_you: Bool, has_accepted: Bool }
+pub data Player { name: Text, side: Side, box: Int, is_you: Bool, is_up: Bool, has_accepted: Bool }
 pub Player is Json { writes_null = true }
 
 // A match as it appears in a list.
@@ -22,7 +23,15 @@ pub fn Summary.new(id: Str, contest: Match, viewer_id: Str) -> Summary {
   }
 }
 
-pub data Visit { id: Text, stage: Stage, players: List<Player>, end: Int, ends: Int, score: Score }
+pub data Visit {
+  id: Text,
+  stage: Stage,
+  players: List<Player>,
+  end: Int,
+  ends: Int,
+  score: Score,
+  menu: Menu?,
+}
 
 pub Visit is Json { writes_null = true }
 
@@ -34,6 +43,7 @@ pub fn Visit.new(id: Str, contest: Match, viewer_id: Str) -> Visit {
     end: contest.game.end_number(),
     ends: contest.game.end_count,
     score: score(contest),
+    menu: menus.for_viewer(contest, viewer_id),
   }
 }
 
@@ -48,7 +58,9 @@ fn players(contest: Match, viewer_id: Str) -> List<Player> {
     listed.push(Player {
       name: person.name,
       side: ends.side_at(at),
+      box: contest.box_of(at),
       is_you: person.id == viewer_id,
+      is_up: contest.seat_up() == at,
       has_accepted: seat is :taken(_),
     })
   }

@@ -1,0 +1,39 @@
+import ./matches { started }
+
+// The menu that Ann gets after these choices.
+fn after(take contest: Match, options: [Int]) -> Menu {
+  for option in options { contest.choose("ann", contest.step, option) }
+  for_viewer(contest, "ann") else panic("Ann is up")
+}
+
+fn labels(options: [Int]) -> List<Text> {
+  after(started("ann", "bo"), options).options.map(option => option.label)
+}
+
+test "each list divides the option that was chosen before it" {
+  expect labels([]) == [
+    "38 to 62 degrees left",
+    "13 to 37 degrees left",
+    "12 degrees left to 12 degrees right",
+    "13 to 37 degrees right",
+    "38 to 62 degrees right",
+  ]
+  expect labels([3, 3])
+    == ["2 degrees left", "1 degree left", "Straight ahead", "1 degree right", "2 degrees right"]
+  expect labels([3, 3, 4])[1] == "3.1 m to 5.5 m"
+  expect labels([3, 3, 4, 2, 4]) == ["4.6 m", "4.7 m", "4.8 m", "4.9 m", "5.0 m"]
+  expect labels([3, 3, 4, 2, 4, 5]).map(label => label.cut(':').0 + "")
+    == ["Soft", "Medium", "Hard"]
+}
+
+test "a finished throw is read back before it's released" {
+  menu = after(started("ann", "bo"), [3, 3, 4, 2, 4, 5, 1])
+  expect menu.question == "The jack is ready: 1 degree right, rolling 5.0 m, soft."
+  expect menu.options.is_empty() and menu.can_release and menu.can_go_back
+}
+
+test "only the player who's up gets a menu" {
+  pairs = started("ann cy", "bo di")
+  expect for_viewer(pairs, "ann") is some(menu) and not menu.can_go_back and not menu.can_release
+  expect for_viewer(pairs, each("cy", "bo")) is none
+}
