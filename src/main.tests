@@ -3,7 +3,7 @@ import json
 import tasks
 import server/access_test { Customer }
 import server/request_search
-import server/scenarios { Reply, TestClient, anonymous, as_user, day, kill, start, wait }
+import server/scenarios { Reply, TestClient, anonymous, as_user, day, kill, move_clock, start }
 import ./drafts { options_for }
 import ./matches { straight, wild }
 import ./rolling { Throw }
@@ -114,6 +114,45 @@ test "an end is played and scored, and a side with no balls is skipped" with sce
     visit = bo.get(path)
     expect visit.json_at("score") == `{"red":3,"blue":0}` and visit.int_at("end") == 2
     expect visit.text_at("menu.question") == "Which way should the jack go?"
+  })
+}
+
+// Plays three throws, pausing before each press, and returns all that the players are then told.
+fn play_with_pauses(ann: TestClient, bo: TestClient, pause: fn()) -> (Text, Text) {
+  path = invite(ann, ["ann"], ["bo"])
+  expect bo.post("{path}/accept", "").status() == 200
+  throws = [
+    (ann, straight),
+    (ann, Throw { ..straight, strength: 52 }),
+    (bo, Throw { direction: -11, strength: 70, softness: :hard }),
+  ]
+  var step = 0
+  for (client, throw) in throws {
+    for option in options_for(throw) {
+      pause()
+      expect client.post("{path}/choose", choice(step, option)).status() == 200
+      step += 1
+    }
+
+    pause()
+    expect client.post("{path}/release", at_step(step)).status() == 200
+    step += 1
+  }
+
+  (ann.get(path).json_at("description"), ann.get(path).json_at("recent_throws"))
+}
+
+test "days between the choices, and restarts, change nothing about a throw" with scenarios {
+  with_server(() => {
+    (ann, bo) = (sign_up("ann"), sign_up("bo"))
+    at_once = play_with_pauses(ann, bo, () => {})
+    slowly = play_with_pauses(ann, bo, () => {
+      kill()
+      move_clock(day)
+      start([])
+    })
+
+    expect slowly == at_once and at_once.1.contains("It moved the jack")
   })
 }
 

@@ -2,6 +2,7 @@
 // stored is sent by accident.
 import json { Json }
 import ./court { Side }
+import ./descriptions
 import ./ends
 import ./matches { Match, Stage }
 import ./menus { Menu }
@@ -26,6 +27,8 @@ pub fn Summary.new(id: Str, contest: Match, viewer_id: Str) -> Summary {
 pub data Visit {
   id: Text,
   stage: Stage,
+  description: List<Text>,
+  recent_throws: List<Text>,
   players: List<Player>,
   end: Int,
   ends: Int,
@@ -39,6 +42,8 @@ pub fn Visit.new(id: Str, contest: Match, viewer_id: Str) -> Visit {
   Visit {
     id,
     stage: contest.stage(),
+    description: descriptions.of_match(contest, viewer_id),
+    recent_throws: descriptions.of_recent_throws(contest),
     players: players(contest, viewer_id),
     end: contest.game.end_number(),
     ends: contest.game.end_count,
