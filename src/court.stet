@@ -71,6 +71,9 @@ pub data Ball { side: Side, number: Int, piece: Piece }
 
 pub data Court { jack: Piece, balls: List<Ball> = [] }
 
+// The balls in order, and then the jack.
+pub fn Court.pieces(self) -> List<Piece> { @balls.map(ball => ball.piece) + [@jack] }
+
 pub fn Court.distance_mm(self, ball: Ball) -> Int { ball.piece.spot.gap_mm(@jack.spot) }
 
 // One point for each ball that's closer to the jack than the opponent's nearest.

@@ -114,7 +114,7 @@ fn play_ball(
   box: ThrowingBox,
   throw: Throw,
 ) -> (Court, BallOutcome) {
-  landing = rolling.roll(before.balls.map(ball => ball.piece) + [before.jack], box, throw)
+  landing = rolling.roll(before.pieces(), box, throw)
   var balls = List<Ball>(), moved = List<Ball>(), knocked_out = List<Ball>()
   for index, ball in before.balls {
     if landing.others[index] is some(spot) {

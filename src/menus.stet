@@ -2,10 +2,11 @@
 import json { Json }
 import ./court { Softness }
 import ./drafts { Span }
+import ./hints { Outlook }
 import ./matches { Match }
 import ./words
 
-pub data Option is Json { number: Int, label: Text }
+pub data Option is Json { number: Int, label: Text, hint: Text? }
 
 pub data Menu is Json {
   step: Int,
@@ -19,27 +20,45 @@ pub data Menu is Json {
 pub fn for_viewer(contest: Match, viewer_id: Str) -> Menu? {
   if not contest.may_prepare(viewer_id) { return none }
   thing = if contest.game.end.court is none { "jack" } else { "ball" }
+  outlook = Outlook { box: contest.box_of(try contest.seat_up()), court: contest.game.end.court }
 
-  (question, labels) = match contest.draft.question() {
-    :direction(spans) => ("Which way should the {thing} go?", spans.map(direction_label))
-    :strength(direction, spans) => (
-      "It goes {words.direction(direction)}. How far should the {thing} roll?",
-      spans.map(strength_label),
-    )
-    :softness(_, _) => ("How soft should the {thing} be?", Softness.all.map(softness_label))
-    :ready(throw) => ("The {thing} is ready: {words.throw(throw)}.", List<Text>())
+  var options = List<Option>()
+  question = match contest.draft.question() {
+    :direction(spans) => {
+      for span in spans {
+        add(edit options, direction_label(span), outlook.for_directions(span))
+      }
+
+      "Which way should the {thing} go?"
+    }
+    :strength(direction, spans) => {
+      for span in spans {
+        add(edit options, strength_label(span), outlook.for_strengths(direction, span))
+      }
+
+      "It goes {words.direction(direction)}. How far should the {thing} roll?"
+    }
+    :softness(_, _) => {
+      for softness in Softness.all {
+        add(edit options, words.capitalized(softness.name), softness_hint(softness))
+      }
+
+      "How soft should the {thing} be?"
+    }
+    :ready(throw) => "The {thing} is ready: {words.throw(throw)}. {outlook.for_throw(throw)}"
   }
 
   Menu {
     step: contest.step,
     question,
-    options: List.filled_by(labels.size, index => Option {
-      number: index + 1,
-      label: labels[index],
-    }),
+    options,
     can_go_back: not contest.draft.picks.is_empty(),
     can_release: contest.draft.throw() is not none and contest.is_up(viewer_id),
   }
+}
+
+fn add(edit options: List<Option>, take label: Text, take hint: Text?) {
+  options.push(Option { number: options.size + 1, label, hint })
 }
 
 fn direction_label(span: Span) -> Text {
@@ -54,8 +73,8 @@ fn strength_label(span: Span) -> Text {
   "{words.strength(span.low)} to {words.strength(span.high)}"
 }
 
-table softness_label(softness: Softness) -> Text {
-  :soft   => "Soft: nudges what it hits, and is hard to knock away"
-  :medium => "Medium: in between"
-  :hard   => "Hard: knocks others far, and is easy to knock away"
+table softness_hint(softness: Softness) -> Text {
+  :soft   => "Nudges what it hits, and is difficult to knock away."
+  :medium => "In between."
+  :hard   => "Knocks others far, and is easy to knock away."
 }

@@ -1,4 +1,4 @@
-import ./matches { started }
+import ./matches { make, started, straight }
 
 // The menu that Ann gets after these choices.
 fn after(take contest: Match, options: [Int]) -> Menu {
@@ -22,13 +22,13 @@ test "each list divides the option that was chosen before it" {
     == ["2 degrees left", "1 degree left", "Straight ahead", "1 degree right", "2 degrees right"]
   expect labels([3, 3, 4])[1] == "3.1 m to 5.5 m"
   expect labels([3, 3, 4, 2, 4]) == ["4.6 m", "4.7 m", "4.8 m", "4.9 m", "5.0 m"]
-  expect labels([3, 3, 4, 2, 4, 5]).map(label => label.cut(':').0 + "")
-    == ["Soft", "Medium", "Hard"]
+  expect labels([3, 3, 4, 2, 4, 5]) == ["Soft", "Medium", "Hard"]
 }
 
 test "a finished throw is read back before it's released" {
   menu = after(started("ann", "bo"), [3, 3, 4, 2, 4, 5, 1])
-  expect menu.question == "The jack is ready: 1 degree right, rolling 5.0 m, soft."
+  expect menu.question
+    == "The jack is ready: 1 degree right, rolling 5.0 m, soft. It will stop 4.90 m up the court, 41 cm left of the middle."
   expect menu.options.is_empty() and menu.can_release and menu.can_go_back
 }
 
@@ -36,4 +36,20 @@ test "only the player who's up gets a menu" {
   pairs = started("ann cy", "bo di")
   expect for_viewer(pairs, "ann") is some(menu) and not menu.can_go_back and not menu.can_release
   expect for_viewer(pairs, each("cy", "bo")) is none
+}
+
+test "following the hints leads to the jack" {
+  var singles = started("ann", "bo")
+  make(edit singles, straight)
+  for wanted in [
+    "Toward the jack", "Toward the jack", "Meets the jack", "As far as the jack",
+    "As far as the jack", "As far as the jack", "Nudges",
+  ] {
+    options = after(singles, []).options
+      .filter(option => option.hint is some(hint) and hint.contains(wanted))
+    singles.choose("ann", singles.step, options[options.size / 2].number)
+  }
+
+  singles.release("ann", singles.step)
+  expect singles.game.end.court is some(court) and court.distance_mm(court.balls[0]) == 21
 }

@@ -8,7 +8,9 @@ import ./court { Piece, Softness, Spot, metre, millimetre }
 pub type Direction = Int where -62 <= it <= 62
 
 // How far the ball rolls if it meets nothing, in tenths of a metre.
-pub type Strength = Int where 6 <= it <= 130
+pub type Strength = Int where 6 <= it <= full_strength
+
+pub const full_strength = 130
 
 pub data Throw { direction: Direction, strength: Strength, softness: Softness }
 
@@ -44,6 +46,25 @@ pub fn roll(pieces: [Piece], box: ThrowingBox, throw: Throw) -> Landing uses not
   }
 }
 
+// What a throw does up to its first collision. `rolled` is in micrometres.
+pub type Course = hits(index: Size, rolled: Int) | stops(Spot) | goes_out
+
+// This takes the same steps as `roll`, so the two agree even on a graze.
+pub fn course(pieces: [Piece], box: ThrowingBox, throw: Throw) -> Course {
+  var ball = launch(box, throw)
+  while ball.speed > 0 {
+    to = ball.next_spot()
+    if pieces.find_where(piece => piece.spot.overlaps(to)) is some(index) {
+      return :hits(index, ball.spot.squared_distance(release_spot(box)).isqrt())
+    }
+
+    ball.speed -= 1
+    ball.move_to(to)
+  }
+
+  if ball.resting_spot() is some(spot) { :stops(spot) } else { :goes_out }
+}
+
 // The length of a heading.
 const unit = 100_000
 
@@ -65,6 +86,18 @@ fn Body.resting_spot(self) -> Spot? {
 }
 
 fn Body.velocity(self) -> Vector { Vector { x: @heading.x * @speed, y: @heading.y * @speed } }
+
+fn Body.next_spot(self) -> Spot {
+  Spot { x: @spot.x + @velocity().x / unit, y: @spot.y + @velocity().y / unit }
+}
+
+fn Body.move_to(edit self, to: Spot) {
+  @spot = to
+  if to.touches_boundary() or to.y < -release_depth {
+    @is_out = true
+    @speed = 0
+  }
+}
 
 fn Body.add_velocity(edit self, x: Int, y: Int) {
   velocity = Vector { x: @velocity().x + x, y: @velocity().y + y }
@@ -93,19 +126,13 @@ fn launch(box: ThrowingBox, throw: Throw) -> Body {
 // Moves one ball through one tick. If another is in its way, it strikes that one instead of moving,
 // which is why two balls never overlap.
 fn advance(edit bodies: List<Body>, index: Size) {
-  (from, velocity) = (bodies[index].spot, bodies[index].velocity())
-  to = Spot { x: from.x + velocity.x / unit, y: from.y + velocity.y / unit }
+  to = bodies[index].next_spot()
   bodies[index].speed -= 1
 
   if find_obstacle(bodies, index, to) is some(obstacle) {
     bodies.edit_two(index, obstacle, (mover, struck) => collide(edit mover, edit struck))
-    return
-  }
-
-  bodies[index].spot = to
-  if to.touches_boundary() or to.y < -release_depth {
-    bodies[index].is_out = true
-    bodies[index].speed = 0
+  } else {
+    bodies[index].move_to(to)
   }
 }
 

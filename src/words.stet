@@ -25,6 +25,8 @@ pub fn place(spot: Spot) -> Text {
   "{length(up)} up the court, {length(across)} {if spot.x < court.width / 2 { "left" } else { "right" }} of the middle"
 }
 
+pub fn rough_length(micrometres: Int) -> Text { length(rounded_mm(micrometres)) }
+
 fn rounded_mm(micrometres: Int) -> Int { (micrometres / millimetre + 5) / 10 * 10 }
 
 pub fn ball(it: Ball) -> Text { "{it.side} {it.number}" }
