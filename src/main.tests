@@ -184,21 +184,82 @@ test "whatever fails, an acknowledged throw is kept, and a retry doesn't throw a
   })
 }
 
+fn name_assistant(player: TestClient, path: Str, name: Str) -> Reply {
+  player.put("{path}/assistant", json.object().put("name", name).finish())
+}
+
+test "an assistant prepares a throw, and the player releases it" with scenarios {
+  with_server(() => {
+    (ann, bo, path) = singles()
+    ada = sign_up("ada")
+    expect is_refused(name_assistant(ann, path, "nobody"), 400, "unknown_name")
+    expect name_assistant(ann, path, "ada").text_at("players.0.assistant") == "ada"
+    expect ada.get("/matches?role=assistant").int_at("matches.size") == 1
+
+    step = prepare(ada, path, straight)
+    expect ada.get(path).json_at("menu.can_release") == "false"
+    expect is_refused(ada.post("{path}/release", at_step(step)), 403, "only_the_player")
+    expect is_refused(bo.post("{path}/release", at_step(step)), 403, "not_your_turn")
+    expect ann.get(path).json_at("menu.can_release") == "true"
+    expect ann.post("{path}/release", at_step(step)).int_at("recent_throws.size") == 1
+
+    expect ann.delete("{path}/assistant").status() == 200
+    expect ada.get(path).status() == 404 and ada.get("/matches").int_at("matches.size") == 0
+  })
+}
+
+test "someone who both plays and assists has the match listed once" with scenarios {
+  with_server(() => {
+    (ann, bo, path) = singles()
+    expect name_assistant(ann, path, "bo").status() == 200
+    expect bo.get("/matches").int_at("matches.size") == 1
+  })
+}
+
+test "if an assistant goes back as the player releases, only one of them succeeds" with scenarios {
+  with_server(() => {
+    (ann, _, path) = singles()
+    ada = sign_up("ada")
+    _ = name_assistant(ann, path, "ada")
+    step = prepare(ada, path, straight)
+    (released, went_back) = simulate(
+      only: [],
+      () => tasks.all(
+        () => ann.post("{path}/release", at_step(step)).status(),
+        () => ada.post("{path}/back", at_step(step)).status(),
+      ),
+    )
+
+    expect (released, went_back) == (200, 409) or (released, went_back) == (409, 200)
+    expect ann.get(path).int_at("recent_throws.size") == if released == 200 { 1 } else { 0 }
+  })
+}
+
 // A customer here is a group of people who share a match.
 fn set_up_customer(name: Str) -> Customer {
   (host, spare, rival) = (sign_up(name), log_in(name), sign_up("{name}-rival"))
   path = invite(host, [name], ["{name}-rival"])
   expect rival.post("{path}/accept", "").status() == 200
+
+  helper = sign_up("{name}-helper")
+  expect name_assistant(host, path, "{name}-helper").status() == 200
   _ = make(host, path, straight)
-  expect host.post("{path}/back", at_step(prepare(host, path, straight))).status() == 200
-  Customer { people: [host, rival], leavers: [(spare, spare.new_request("POST", "/logout", ""))] }
+  expect host.post("{path}/back", at_step(prepare(helper, path, straight))).status() == 200
+  Customer {
+    people: [host, rival, helper],
+    refused: [(helper, "POST /matches/:id/release")],
+    leavers: [(spare, spare.new_request("POST", "/logout", ""))],
+  }
 }
 
 test "no route lets an outsider see or change a match" with scenarios {
   set_time_limit(5m)
 
-  // This route's inputs are members' names, and any member may be invited.
-  access_test.run(with_server, set_up_customer, [:shared("POST /matches")])
+  // Any member may be named as a player or an assistant.
+  access_test.run(with_server, set_up_customer, [
+    :shared("POST /matches"),
+    :shared_input("PUT /matches/:id/assistant", "name"),
+  ])
 }
 
 // This fails if a generated request breaks a rule in state.stet, causes a panic or gets a 500.

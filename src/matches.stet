@@ -8,12 +8,16 @@ import ./rolling { ThrowingBox }
 
 pub data Person { id: Text, name: Text }
 
-pub type Seat = invited(Person) | taken(player: Person)
+pub type Seat = invited(Person) | taken(player: Person, assistant: Person?)
 
 pub fn Seat.person(self) -> Person {
   match self {
-    :invited(person) | :taken(person) => person
+    :invited(person) | :taken(person, _) => person
   }
+}
+
+pub fn Seat.assistant(self) -> Person? {
+  if self is :taken(_, assistant) { assistant } else { none }
 }
 
 // Seats run from left to right, and alternate between red and blue.
@@ -45,6 +49,9 @@ pub table Refusal | status: u16 | message: Literal {
   no_such_option  | 400         | "That option isn't on the list."
   nothing_chosen  | 409         | "There is no choice to go back on."
   not_ready       | 409         | "The throw isn't ready. Finish choosing first."
+  not_a_player    | 403         | "Only a player who has accepted can choose an assistant."
+  own_assistant   | 400         | "Your assistant has to be someone else."
+  only_the_player | 403         | "An assistant can prepare a throw, but only the player can release it."
 }
 
 // The host takes a seat at once, and everyone else is invited.
@@ -59,7 +66,7 @@ pub fn Match.new(host_id: Str, red: [Person], blue: [Person], end_count: EndCoun
 
   Match {
     seats: people.map(person => if person.id == host_id {
-      Seat.taken(person)
+      Seat.taken(person, none)
     } else {
       Seat.invited(person)
     }),
@@ -67,18 +74,23 @@ pub fn Match.new(host_id: Str, red: [Person], blue: [Person], end_count: EndCoun
   }
 }
 
-pub type Role = player | invited
+pub type Role = player | invited | assistant
 pub Role is Json
 
 // Everyone who may see the match, by id.
 pub fn Match.roles(self) -> List<(Text, Role)> {
-  @seats.map(seat => match seat {
-    :invited(person) => (person.id, Role.invited)
-    :taken(player) => (player.id, Role.player)
-  })
+  var roles = List<(Text, Role)>()
+  for seat in @seats {
+    roles.push_unique((seat.person().id, if seat is :invited(_) { :invited } else { :player }))
+    if seat.assistant() is some(assistant) { roles.push_unique((assistant.id, :assistant)) }
+  }
+
+  roles
 }
 
-pub fn Match.includes(self, id: Str) -> Bool { @seats.any(seat => seat.person().id == id) }
+pub fn Match.includes(self, id: Str) -> Bool {
+  @seats.any(seat => seat.person().id == id or seat.assistant()?.id == id)
+}
 
 pub type Stage = inviting | playing | finished
 pub Stage is Json
@@ -91,7 +103,15 @@ pub fn Match.stage(self) -> Stage {
 pub fn Match.accept(edit self, id: Str) {
   at = @seats.find_where(seat => seat is :invited(person) and person.id == id)
     else fail Refusal.not_invited
-  @seats[at] = :taken(@seats[at].person())
+  @seats[at] = :taken(@seats[at].person(), none)
+}
+
+// A player chooses their own assistant, or none. A throw that's being prepared stays as it is.
+pub fn Match.set_assistant(edit self, id: Str, take assistant: Person?) {
+  at = @seats.find_where(seat => seat is :taken(player, _) and player.id == id)
+    else fail Refusal.not_a_player
+  if assistant?.id == id { fail Refusal.own_assistant }
+  @seats[at] = :taken(@seats[at].person(), assistant)
 }
 
 // The players take the middle boxes.
@@ -111,10 +131,12 @@ pub fn Match.seat_up(self) -> Size? {
 }
 
 pub fn Match.is_up(self, id: Str) -> Bool {
-  @seat_up() is some(at) and @seats[at] is :taken(player) and player.id == id
+  @seat_up() is some(at) and @seats[at] is :taken(player, _) and player.id == id
 }
 
-pub fn Match.may_prepare(self, id: Str) -> Bool { @is_up(id) }
+pub fn Match.may_prepare(self, id: Str) -> Bool {
+  @is_up(id) or (@seat_up() is some(at) and @seats[at].assistant()?.id == id)
+}
 
 pub fn Match.choose(edit self, id: Str, step: Int, option: Int) {
   @check_preparer(id, step)
@@ -135,6 +157,7 @@ fn Match.check_preparer(self, id: Str, step: Int) {
 
 // This can't read a clock or a random number, so the choices alone decide where the ball goes.
 pub fn Match.release(edit self, id: Str, step: Int) uses nothing {
+  if @may_prepare(id) and not @is_up(id) { fail Refusal.only_the_player }
   @check_preparer(id, step)
   throw = @draft.throw() else fail Refusal.not_ready
   seat = @seat_up() else panic("a player is up")

@@ -6,7 +6,7 @@ fn people(names: Str) -> List<Person> { names.words().map(name => Person { id: n
 test "the sides alternate, and only the host is seated at first" {
   pairs = Match("cy", people("ann cy"), people("bo di"), 4)
   expect pairs.seats.map(seat => seat.person().name) == ["ann", "bo", "cy", "di"]
-  expect pairs.seats.map(seat => seat is :taken(_)) == [false, false, true, false]
+  expect pairs.seats.map(seat => seat is :taken(_, _)) == [false, false, true, false]
 }
 
 test "a match needs equal sides of one to three different people, who include the host" {
@@ -95,4 +95,41 @@ test "a repeated press counts once, and an unfinished throw can't be released" {
   singles.go_back("ann", 1)
   expect singles.go_back("ann", 1) fails :old_step
   expect singles.draft == Draft()
+}
+
+// Ann is up, and Ada assists her.
+pub fn assisted() -> Match {
+  var pairs = started("ann cy", "bo di")
+  pairs.set_assistant("ann", Person { id: "ada", name: "ada" })
+  pairs
+}
+
+test "an assistant prepares the same throw as the player would, but can't release it" {
+  var helped = assisted(), alone = assisted()
+  prepare(edit helped, "ada", straight)
+  expect helped.release("ada", helped.step) fails :only_the_player
+  helped.release("ann", helped.step)
+  make(edit alone, straight)
+  expect helped == alone
+}
+
+test "a throw that the assistant has changed isn't released on the strength of an earlier look" {
+  var pairs = assisted()
+  prepare(edit pairs, "ann", straight)
+  seen = pairs.step
+  pairs.go_back("ada", seen)
+  pairs.choose("ada", seen + 1, 3)
+  expect pairs.release("ann", seen) fails :old_step
+}
+
+test "an assistant helps only their own player, and only until they're dismissed" {
+  var pairs = assisted()
+  pairs.set_assistant("cy", Person { id: "cal", name: "cal" })
+  expect pairs.choose("cal", 0, 1) fails :not_your_turn
+  expect pairs.set_assistant("ada", none) fails :not_a_player
+  expect pairs.set_assistant("ann", Person { id: "ann", name: "ann" }) fails :own_assistant
+
+  pairs.set_assistant("ann", none)
+  expect pairs.choose("ada", 0, 1) fails :not_your_turn
+  expect not pairs.includes("ada")
 }

@@ -45,7 +45,15 @@ pub fn for_viewer(contest: Match, viewer_id: Str) -> Menu? {
 
       "How soft should the {thing} be?"
     }
-    :ready(throw) => "The {thing} is ready: {words.throw(throw)}. {outlook.for_throw(throw)}"
+    :ready(throw) => {
+      next = if contest.is_up(viewer_id) {
+        "Release it, or go back?"
+      } else {
+        "Only the player can release it."
+      }
+
+      "The {thing} is ready: {words.throw(throw)}. {outlook.for_throw(throw)} {next}"
+    }
   }
 
   Menu {

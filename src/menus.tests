@@ -28,7 +28,7 @@ test "each list divides the option that was chosen before it" {
 test "a finished throw is read back before it's released" {
   menu = after(started("ann", "bo"), [3, 3, 4, 2, 4, 5, 1])
   expect menu.question
-    == "The jack is ready: 1 degree right, rolling 5.0 m, soft. It will stop 4.90 m up the court, 41 cm left of the middle."
+    == "The jack is ready: 1 degree right, rolling 5.0 m, soft. It will stop 4.90 m up the court, 41 cm left of the middle. Release it, or go back?"
   expect menu.options.is_empty() and menu.can_release and menu.can_go_back
 }
 

@@ -14,6 +14,8 @@ pub fn add_routes(edit router: http.Router<Text>) {
   router.read("GET /matches", list)
   router.read("GET /matches/:id", visit)
   router.write("POST /matches/:id/accept", accept)
+  router.write("PUT /matches/:id/assistant", name_assistant)
+  router.write("DELETE /matches/:id/assistant", dismiss_assistant)
   router.write("POST /matches/:id/choose", choose)
   router.write("POST /matches/:id/back", go_back)
   router.write("POST /matches/:id/release", release)
@@ -23,9 +25,14 @@ data NewMatch is Json { red: List<Text>, blue: List<Text>, ends: EndCount = 4 }
 
 fn create(caller: SignedIn<Text>, request: Request, new: NewMatch) -> Response {
   database.write(request, caller, (state, tx) => {
-    red = new.red.map(name => find_person(tx, name))
-    blue = new.blue.map(name => find_person(tx, name))
-    contest = Match(tx.user_id, red, blue, new.ends) catch refusal { fail to_error(refusal) }
+    contest = {
+      red = new.red.map(name => find_person(tx, name))
+      blue = new.blue.map(name => find_person(tx, name))
+      Match(tx.user_id, red, blue, new.ends)
+    } catch refusal {
+      fail to_error(refusal)
+    }
+
     id = state.add_match(edit tx, contest)
     Created(Visit(id, contest, tx.user_id)).respond()
   })
@@ -53,6 +60,26 @@ fn visit(caller: SignedIn<Text>, request: Request, id: Str) -> Visit {
 
 fn accept(caller: SignedIn<Text>, request: Request, id: Str) -> Response {
   act(caller, request, id, (contest, tx) => contest.accept(tx.user_id))
+}
+
+data NewAssistant is Json { name: Text }
+
+fn name_assistant(
+  caller: SignedIn<Text>,
+  request: Request,
+  id: Str,
+  new: NewAssistant,
+) -> Response {
+  act(
+    caller,
+    request,
+    id,
+    (contest, tx) => contest.set_assistant(tx.user_id, find_person(tx, new.name)),
+  )
+}
+
+fn dismiss_assistant(caller: SignedIn<Text>, request: Request, id: Str) -> Response {
+  act(caller, request, id, (contest, tx) => contest.set_assistant(tx.user_id, none))
 }
 
 data Choice is Json { step: Int, option: Int }
@@ -87,7 +114,7 @@ inline fn act(
 }
 
 fn find_person(tx: Tx, name: Str) -> Person {
-  member = tx.members.by_name(name) else fail to_error(:unknown_name)
+  member = tx.members.by_name(name) else fail Refusal.unknown_name
   Person { id: member.id, name: member.name }
 }
 

@@ -44,6 +44,13 @@ pub State is saved_state.Stored {
       only_the_player_throws,
     )
 
+    only_own_draft = matches.all_changes(before.matches, (_, was, now) => {
+      (some(earlier), some(later)) = (was, now) else return true
+      later.draft == earlier.draft or earlier.may_prepare(tx.user_id)
+    })
+
+    tx.guard_rule("only the player or their assistant can change a prepared throw", only_own_draft)
+
     // Invitations don't count, or others could use up someone's room.
     playing = matches.count_by(it => it.role, (tx.user_id, Role.player.name))
     tx.guard_rule(

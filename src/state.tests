@@ -1,6 +1,6 @@
 // These tests break each rule in `State.rules` on purpose. The routes never do, so nothing else
 // would notice if a rule were weakened or removed.
-import ./matches { Person, make, started, straight }
+import ./matches { Person, assisted, make, prepare, straight }
 
 fn person(name: Str) -> Person { Person { id: name, name } }
 
@@ -34,9 +34,17 @@ test "a member plays in at most 1,000 matches, however many they're invited to" 
 }
 
 test "only the player who's up can change the court or the score" {
-  was = started("ann cy", "bo di")
+  was = assisted()
   var now = copy was
   make(edit now, straight)
   expect is_allowed("ann", was, now)
+  expect not is_allowed(each("ada", "cy", "bo"), was, now)
+}
+
+test "only the player or their assistant can change a prepared throw" {
+  was = assisted()
+  var now = copy was
+  prepare(edit now, "ann", straight)
+  expect is_allowed("ann", was, now) and is_allowed("ada", was, now)
   expect not is_allowed(each("cy", "bo"), was, now)
 }

@@ -9,7 +9,16 @@ import ./menus { Menu }
 
 pub data Score is Json { red: Int, blue: Int }
 
-pub data Player { name: Text, side: Side, box: Int, is_you: Bool, is_up: Bool, has_accepted: Bool }
+pub data Player {
+  name: Text,
+  side: Side,
+  box: Int,
+  is_you: Bool,
+  is_up: Bool,
+  has_accepted: Bool,
+  assistant: Text?,
+}
+
 pub Player is Json { writes_null = true }
 
 // A match as it appears in a list.
@@ -66,7 +75,8 @@ fn players(contest: Match, viewer_id: Str) -> List<Player> {
       box: contest.box_of(at),
       is_you: person.id == viewer_id,
       is_up: contest.seat_up() == at,
-      has_accepted: seat is :taken(_),
+      has_accepted: seat is :taken(_, _),
+      assistant: seat.assistant()?.name,
     })
   }
 
