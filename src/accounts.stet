@@ -1,8 +1,9 @@
-// Signing up, and logging in and out.
+// Signing up, logging in and out, and deleting an account.
+import server/account
 import server/http { Anyone, NoLimit, Request, Response, SignedIn }
 import server/members
 import server/verbs { Verbs }
-import ./state { database }
+import ./state { database, State }
 
 pub fn add_routes(edit router: http.Router<Text>) {
   router.write("POST /logout", log_out)
@@ -11,7 +12,13 @@ pub fn add_routes(edit router: http.Router<Text>) {
   router.with(members.slow, group => {
     group.write("POST /join", join)
     group.write("POST /login", log_in)
+    group.write("DELETE /me", delete_account)
   })
+
+  database.background(
+    edit router,
+    operator => members.clean_up_removed(operator, database, State.remove_member),
+  )
 }
 
 // server/members limits these two itself.
@@ -25,4 +32,10 @@ fn log_in(_: Anyone<NoLimit>, request: Request) -> Response {
 
 fn log_out(caller: SignedIn<Text>, request: Request) -> Response {
   members.log_out(request, caller, database)
+}
+
+// Ten minutes after logging in, a member has to send their password to do this.
+fn delete_account(caller: SignedIn<Text>, request: Request) -> Response {
+  password = account.password_if_sent(request)
+  members.delete_account(request, caller, password, database, password_grace: 600s)
 }

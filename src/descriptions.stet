@@ -2,14 +2,14 @@
 import ./court { Ball, Court, Side, Spot }
 import ./ends { BallOutcome, End }
 import ./games { Game, Report }
-import ./matches { Match }
+import ./matches { Match, Seat }
 import ./words { capitalized }
 
 // The first sentence says who's awaited or who won, for a listener who stops there.
 pub fn of_match(contest: Match, viewer_id: Str) -> List<Text> {
   game = contest.game
   var sentences: List<Text> = [headline(contest, viewer_id)]
-  if contest.stage() == :inviting { return sentences + ["The court is empty."] }
+  if contest.stage() is :inviting | :called_off { return sentences + ["The court is empty."] }
 
   sentences.push(
     "End {game.end_number()} of {game.end_count}. The score is red {game.score(:red)}, blue {game.score(:blue)}."
@@ -31,29 +31,32 @@ pub fn of_match(contest: Match, viewer_id: Str) -> List<Text> {
 }
 
 fn headline(contest: Match, viewer_id: Str) -> Text {
-  match contest.stage() {
-    :inviting => {
-      awaited = contest.seats.filter(seat => seat is :invited(_)).map(seat => seat.person())
-      names: List<Text> =
-        awaited.map(person => if person.id == viewer_id { "you" } else { person.name })
+  match (contest.stage(), contest.winner()) {
+    (:inviting, _) => {
+      var names = List<Text>()
+      for seat in contest.seats {
+        if seat is :invited(person) {
+          names.push(if person.id == viewer_id { "you" } else { person.name })
+        }
+      }
+
       "Waiting for {words.list(names)} to accept."
     }
-    :playing => turn(contest, viewer_id)
-    :finished => if contest.game.side_ahead() is some(side) {
-      capitalized("{side} has won.")
-    } else {
-      "The match is a draw."
-    }
+    (:called_off, _) => "The match is off, because someone left before it began."
+    (:playing, _) => turn(contest, viewer_id)
+    (:forfeited, some(side)) =>
+      capitalized("{side} has won, because {side.other()} left the match.")
+    (:forfeited, none) => "Both sides have left the match."
+    (:finished, some(side)) => capitalized("{side} has won.")
+    (:finished, none) => "The match is a draw."
   }
 }
 
+fn name_in(seat: Seat) -> Text { seat.person()?.name else "A former player" }
+
 fn turn(contest: Match, viewer_id: Str) -> Text {
   seat = contest.seat_up() else panic("someone is up in a match that's being played")
-  whose: Text = if contest.is_up(viewer_id) {
-    "your"
-  } else {
-    "{contest.seats[seat].person().name}'s"
-  }
+  whose: Text = if contest.is_up(viewer_id) { "your" } else { "{name_in(contest.seats[seat])}'s" }
 
   thing = if contest.game.end.court is none { "the jack" } else { "a ball" }
   "It's {whose} turn to throw {thing} for {ends.side_at(seat)}, from box {contest.box_of(seat)}."
@@ -114,7 +117,7 @@ pub fn of_recent_throws(contest: Match) -> List<Text> {
 }
 
 fn of_throw(contest: Match, report: Report) -> Text {
-  (name, how) = (contest.seats[report.seat].person().name, words.throw(report.throw))
+  (name, how) = (name_in(contest.seats[report.seat]), words.throw(report.throw))
   match report.outcome {
     :jack_placed => "{name} threw the jack ({how})."
     :jack_missed =>

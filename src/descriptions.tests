@@ -73,3 +73,12 @@ test "a throw's report names all that it disturbed" {
   expect effects(outcome)
     == "It moved the jack, red 1 and red 2. It knocked out blue 1. It went out."
 }
+
+test "someone who has left is no longer named" {
+  var singles = started("ann", "bo")
+  make(edit singles, straight)
+  singles.leave("ann")
+  told = of_match(singles, "bo")
+  expect told[0] == "Blue has won, because red left the match."
+  expect told[2] == "A former player threw the jack (straight ahead, rolling 5.0 m, medium)."
+}

@@ -3,7 +3,10 @@ import json
 import tasks
 import server/access_test { Customer }
 import server/request_search
-import server/scenarios { Reply, TestClient, anonymous, as_user, day, kill, move_clock, start }
+import server/scenarios {
+  Reply, TestClient, anonymous, as_user, becomes_true, day, kill, move_clock, start, stored_rows,
+  wait,
+}
 import ./drafts { options_for }
 import ./matches { straight, wild }
 import ./rolling { Throw }
@@ -232,6 +235,28 @@ test "if an assistant goes back as the player releases, only one of them succeed
 
     expect (released, went_back) == (200, 409) or (released, went_back) == (409, 200)
     expect ann.get(path).int_at("recent_throws.size") == if released == 200 { 1 } else { 0 }
+  })
+}
+
+test "a player who leaves forfeits, and the match goes when its last player does" with scenarios {
+  with_server(() => {
+    (ann, bo, path) = singles()
+    expect ann.post("{path}/leave", "").status() == 204 and ann.get(path).status() == 404
+    expect bo.get(path).text_at("winner") == "blue" and bo.get(path).text_at("stage") == "forfeited"
+    expect bo.post("{path}/leave", "").status() == 204 and stored_rows("matches").is_empty()
+  })
+}
+
+test "deleting an account leaves its matches, and takes its name out of them" with scenarios {
+  with_server(() => {
+    (ann, bo, path) = singles()
+    _ = make(ann, path, straight)
+    wait(day)
+    expect ann.delete("/me").status() == 403
+    expect ann.call("DELETE", "/me", `{"password":"ann password"}`).status() == 204
+    expect becomes_true(1m, () => bo.get(path).text_at("stage") == "forfeited")
+    expect not bo.get(path).body.contains("ann")
+    expect sign_up("ann").get(path).status() == 404
   })
 }
 

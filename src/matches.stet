@@ -1,6 +1,7 @@
 // A match: who sits where, and what each of them may do.
 import json { Json }
 import server/store
+import ./court { Side }
 import ./drafts { Draft }
 import ./ends
 import ./games { EndCount, Game }
@@ -8,13 +9,18 @@ import ./rolling { ThrowingBox }
 
 pub data Person { id: Text, name: Text }
 
-pub type Seat = invited(Person) | taken(player: Person, assistant: Person?)
+// A seat is `declined` if its person left before play began, and `vacated` if they left later.
+// Neither keeps their name.
+pub type Seat = invited(Person) | taken(player: Person, assistant: Person?) | declined | vacated
 
-pub fn Seat.person(self) -> Person {
+pub fn Seat.person(self) -> Person? {
   match self {
     :invited(person) | :taken(person, _) => person
+    :declined | :vacated => none
   }
 }
+
+pub fn Seat.is_taken(self) -> Bool { self is :taken(_, _) }
 
 pub fn Seat.assistant(self) -> Person? {
   if self is :taken(_, assistant) { assistant } else { none }
@@ -81,7 +87,8 @@ pub Role is Json
 pub fn Match.roles(self) -> List<(Text, Role)> {
   var roles = List<(Text, Role)>()
   for seat in @seats {
-    roles.push_unique((seat.person().id, if seat is :invited(_) { :invited } else { :player }))
+    if seat is :invited(person) { roles.push_unique((person.id, :invited)) }
+    if seat is :taken(player, _) { roles.push_unique((player.id, :player)) }
     if seat.assistant() is some(assistant) { roles.push_unique((assistant.id, :assistant)) }
   }
 
@@ -89,29 +96,72 @@ pub fn Match.roles(self) -> List<(Text, Role)> {
 }
 
 pub fn Match.includes(self, id: Str) -> Bool {
-  @seats.any(seat => seat.person().id == id or seat.assistant()?.id == id)
+  @seats.any(seat => seat.person()?.id == id or seat.assistant()?.id == id)
 }
 
-pub type Stage = inviting | playing | finished
+pub type Stage = inviting | called_off | playing | forfeited | finished
 pub Stage is Json
 
 pub fn Match.stage(self) -> Stage {
+  if @seats.any(seat => seat is :declined) { return :called_off }
   if @seats.any(seat => seat is :invited(_)) { return :inviting }
-  if @game.is_over() { :finished } else { :playing }
+  if @game.is_over() { return :finished }
+  if @has_players(:red) and @has_players(:blue) { :playing } else { :forfeited }
+}
+
+pub fn Match.has_players(self, side: Side) -> Bool {
+  any at in 0..@seats.size { ends.side_at(at) == side and @seats[at].is_taken() }
+}
+
+pub fn Match.winner(self) -> Side? {
+  match @stage() {
+    :finished => @game.side_ahead()
+    :forfeited => Side.all.first_where(side => @has_players(side))
+    :inviting | :called_off | :playing => none
+  }
 }
 
 pub fn Match.accept(edit self, id: Str) {
-  at = @seats.find_where(seat => seat is :invited(person) and person.id == id)
-    else fail Refusal.not_invited
-  @seats[at] = :taken(@seats[at].person(), none)
+  if @stage() != :inviting { fail Refusal.not_invited }
+  for edit seat in @seats {
+    if seat is :invited(person) and person.id == id {
+      seat = :taken(person, none)
+      return
+    }
+  }
+
+  fail Refusal.not_invited
 }
 
 // A player chooses their own assistant, or none. A throw that's being prepared stays as it is.
 pub fn Match.set_assistant(edit self, id: Str, take assistant: Person?) {
-  at = @seats.find_where(seat => seat is :taken(player, _) and player.id == id)
-    else fail Refusal.not_a_player
-  if assistant?.id == id { fail Refusal.own_assistant }
-  @seats[at] = :taken(@seats[at].person(), assistant)
+  for edit seat in @seats {
+    if seat is :taken(player, _) and player.id == id {
+      if assistant?.id == id { fail Refusal.own_assistant }
+      seat = :taken(player, assistant)
+      return
+    }
+  }
+
+  fail Refusal.not_a_player
+}
+
+// Takes someone out of the match, whether they play, assist or are only invited.
+pub fn Match.leave(edit self, id: Str) {
+  // The teammate who takes over mustn't find someone else's throw ready to release.
+  if @is_up(id) {
+    @draft = Draft()
+    @step += 1
+  }
+
+  has_begun = @stage() is not (:inviting | :called_off)
+  for edit seat in @seats {
+    if seat.person()?.id == id {
+      seat = if has_begun { :vacated } else { :declined }
+    } else if seat is :taken(player, some(assistant)) and assistant.id == id {
+      seat = :taken(player, none)
+    }
+  }
 }
 
 // The players take the middle boxes.
@@ -126,8 +176,15 @@ pub fn Match.seat_up(self) -> Size? {
 
   if @stage() != :playing { return none }
   side = try @game.end.next_side()
-  rank = @game.end.rotation(side) % (@seats.size / 2)
-  2 * rank + if side == :red { 0 } else { 1 }
+  (first, team_size) = (if side == :red { 0 } else { 1 }, @seats.size / 2)
+
+  // If it's the turn of someone who has left, the next teammate throws for them.
+  for passed in 0..team_size {
+    seat = first + 2 * ((@game.end.rotation(side) + passed) % team_size)
+    if @seats[seat].is_taken() { return seat }
+  }
+
+  panic("both sides have players")
 }
 
 pub fn Match.is_up(self, id: Str) -> Bool {

@@ -5,7 +5,7 @@ fn people(names: Str) -> List<Person> { names.words().map(name => Person { id: n
 
 test "the sides alternate, and only the host is seated at first" {
   pairs = Match("cy", people("ann cy"), people("bo di"), 4)
-  expect pairs.seats.map(seat => seat.person().name) == ["ann", "bo", "cy", "di"]
+  expect pairs.seats.map(seat => seat.person()?.name else "") == ["ann", "bo", "cy", "di"]
   expect pairs.seats.map(seat => seat is :taken(_, _)) == [false, false, true, false]
 }
 
@@ -37,7 +37,8 @@ pub fn started(red: Str, blue: Str, end_count: EndCount = 1) -> Match {
 }
 
 pub fn name_up(contest: Match) -> Text {
-  contest.seats[contest.seat_up() else panic("nobody is up")].person().name
+  contest.seats[contest.seat_up() else panic("nobody is up")].person()?.name
+    else panic("the seat is empty")
 }
 
 pub fn prepare(edit contest: Match, id: Str, throw: Throw) {
@@ -132,4 +133,52 @@ test "an assistant helps only their own player, and only until they're dismissed
   pairs.set_assistant("ann", none)
   expect pairs.choose("ada", 0, 1) fails :not_your_turn
   expect not pairs.includes("ada")
+}
+
+test "a match is called off if anyone leaves before it begins" {
+  var pairs = Match("ann", people("ann cy"), people("bo di"), 1)
+  pairs.accept("cy")
+  pairs.leave(each("cy", "bo"))
+  expect pairs.stage() == :called_off and pairs.winner() is none
+  expect pairs.accept("di") fails :not_invited
+}
+
+test "a teammate takes over from a player who leaves, and starts their own throw" {
+  var pairs = assisted()
+  prepare(edit pairs, "ada", straight)
+  pairs.leave("ann")
+  expect name_up(pairs) == "cy" and pairs.draft == Draft()
+  expect not pairs.includes("ann") and not pairs.includes("ada")
+
+  make(edit pairs, straight)
+  for _ in 0..6 {
+    expect name_up(pairs) == "cy"
+    make(edit pairs, wild)
+  }
+
+  expect name_up(pairs) == "bo"
+}
+
+test "someone else's leaving doesn't disturb a player who's choosing" {
+  var pairs = assisted()
+  prepare(edit pairs, "ann", straight)
+  step = pairs.step
+  leaver = each("ada", "cy", "bo")
+  pairs.leave(leaver)
+  expect not pairs.includes(leaver)
+  expect pairs.release("ann", step) succeeds
+}
+
+test "a side forfeits once all its players have left, unless the match is already over" {
+  var pairs = started("ann cy", "bo di")
+  pairs.leave("ann")
+  expect pairs.stage() == :playing
+  pairs.leave("cy")
+  expect pairs.stage() == :forfeited and pairs.winner() == :blue and pairs.seat_up() is none
+
+  var singles = started("ann", "bo")
+  for _ in 0..2 { make(edit singles, straight) }
+  for _ in 0..11 { make(edit singles, wild) }
+  singles.leave("ann")
+  expect singles.stage() == :finished and singles.winner() == :red
 }

@@ -13,6 +13,7 @@ pub fn add_routes(edit router: http.Router<Text>) {
   router.write("POST /matches", create)
   router.read("GET /matches", list)
   router.read("GET /matches/:id", visit)
+  router.write("POST /matches/:id/leave", leave)
   router.write("POST /matches/:id/accept", accept)
   router.write("PUT /matches/:id/assistant", name_assistant)
   router.write("DELETE /matches/:id/assistant", dismiss_assistant)
@@ -60,6 +61,13 @@ fn visit(caller: SignedIn<Text>, request: Request, id: Str) -> Visit {
 
 fn accept(caller: SignedIn<Text>, request: Request, id: Str) -> Response {
   act(caller, request, id, (contest, tx) => contest.accept(tx.user_id))
+}
+
+fn leave(caller: SignedIn<Text>, request: Request, id: Str) -> Response {
+  database.write(request, caller, (state, tx) => {
+    state.leave_match(tx, id)
+    http.empty(204)
+  })
 }
 
 data NewAssistant is Json { name: Text }

@@ -51,6 +51,13 @@ pub State is saved_state.Stored {
 
     tx.guard_rule("only the player or their assistant can change a prepared throw", only_own_draft)
 
+    only_the_last_player = matches.all_changes(before.matches, (_, was, now) => {
+      (some(earlier), none) = (was, now) else return true
+      earlier.seats.all(seat => not seat.is_taken() or seat.person()?.id == tx.user_id)
+    })
+
+    tx.guard_rule("a match is kept until its last player leaves", only_the_last_player)
+
     // Invitations don't count, or others could use up someone's room.
     playing = matches.count_by(it => it.role, (tx.user_id, Role.player.name))
     tx.guard_rule(
@@ -96,6 +103,26 @@ pub fn State.change_match<E>(edit self, tx: Tx, id: Str, change: fn(edit Match) 
   change(edit contest)
   @matches.put(id, contest)
   contest
+}
+
+// A match is kept for as long as it has a player, so each one counts toward someone's limit.
+pub fn State.leave_match(edit self, tx: Tx, id: Str) {
+  var contest = @find_match(tx.user_id, id)
+  contest.leave(tx.user_id)
+  if contest.seats.any(seat => seat.is_taken()) {
+    @matches.put(id, contest)
+  } else {
+    @matches.remove(id)
+  }
+}
+
+// Takes a removed member out of some of their matches, and returns whether there may be more. The
+// library calls it as that member. Others can invite them to any number, so this works in batches.
+pub fn State.remove_member(edit self, edit tx: Tx, _member_id: Str) -> Bool {
+  State { matches: _ } = self  // A new table won't compile until it's listed here.
+  ids = @matches.all_with_key(it => it.person, tx.user_id).limit(200).keys()
+  for id in ids { @leave_match(tx, id) }
+  not ids.is_empty()
 }
 
 fn State.find_match(self, person_id: Str, id: Str) -> Match {

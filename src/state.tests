@@ -48,3 +48,16 @@ test "only the player or their assistant can change a prepared throw" {
   expect is_allowed("ann", was, now) and is_allowed("ada", was, now)
   expect not is_allowed(each("cy", "bo"), was, now)
 }
+
+test "a match is kept until its last player leaves" {
+  expect is_allowed("ann", invitation(), none)
+  expect not is_allowed("bo", invitation(), none) and not is_allowed("ann", assisted(), none)
+}
+
+test "a removed member leaves every match, however many they were invited to" {
+  var state = State {}, tx = saved_state.fake_tx("bo", Moment.epoch())
+  for number in 0..450 { state.matches.put("{number}", invitation()) }
+  while state.remove_member(edit tx, "bo") {}
+  expect state.matches.size() == 450
+  expect state.matches.all().values().all(contest => not contest.includes("bo"))
+}

@@ -9,8 +9,9 @@ import ./menus { Menu }
 
 pub data Score is Json { red: Int, blue: Int }
 
+// `name` is none once the player has left.
 pub data Player {
-  name: Text,
+  name: Text?,
   side: Side,
   box: Int,
   is_you: Bool,
@@ -42,6 +43,7 @@ pub data Visit {
   end: Int,
   ends: Int,
   score: Score,
+  winner: Side?,
   menu: Menu?,
 }
 
@@ -57,6 +59,7 @@ pub fn Visit.new(id: Str, contest: Match, viewer_id: Str) -> Visit {
     end: contest.game.end_number(),
     ends: contest.game.end_count,
     score: score(contest),
+    winner: contest.winner(),
     menu: menus.for_viewer(contest, viewer_id),
   }
 }
@@ -70,12 +73,12 @@ fn players(contest: Match, viewer_id: Str) -> List<Player> {
   for at, seat in contest.seats {
     person = seat.person()
     listed.push(Player {
-      name: person.name,
+      name: person?.name,
       side: ends.side_at(at),
       box: contest.box_of(at),
-      is_you: person.id == viewer_id,
+      is_you: person?.id == viewer_id,
       is_up: contest.seat_up() == at,
-      has_accepted: seat is :taken(_, _),
+      has_accepted: seat is :taken(_, _) | :vacated,
       assistant: seat.assistant()?.name,
     })
   }
