@@ -45,6 +45,14 @@ pub fn Game.side_ahead(self) -> Side? {
 pub fn Game.play(edit self, seat: Size, box: ThrowingBox, throw: Throw) uses nothing {
   proved require not @is_over()
 
+  // An end is scored when its last ball is thrown and not before, and earlier ends stay as they
+  // were.
+  claim if (old @end).court is not none and (old @end).red_left + (old @end).blue_left == 1 {
+    @finished.size == (old @finished).size + 1 and @finished[..@finished.size - 1] == old @finished
+  } else if (old @end).red_left + (old @end).blue_left > 1 {
+    @finished == old @finished
+  }
+
   outcome = @end.play(box, throw)
   @reports.push(Report { end: @end_number(), seat, throw, outcome })
   if @reports.size > reports_kept { @reports.remove(0) }

@@ -40,6 +40,10 @@ pub type Match {
   pub readonly draft: Draft = Draft(),
   pub readonly step: Size = 0,
 }
+  // A step that's been shown with one throw or court is never current with another.
+  claim every method {
+    @step > old @step or (@step == old @step and @draft == old @draft and @game == old @game)
+  }
 
 pub Match is store.Row
 pub Match is Equal
@@ -148,6 +152,12 @@ pub fn Match.set_assistant(edit self, id: Str, take assistant: Person?) {
 
 // Takes someone out of the match, whether they play, assist or are only invited.
 pub fn Match.leave(edit self, id: Str) {
+  // No other player loses their seat.
+  claim @seats.size == (old @seats).size
+  claim every at, seat in old @seats {
+    if seat.is_taken() and seat.person()?.id != id { @seats[at].is_taken() }
+  }
+
   // The teammate who takes over mustn't find someone else's throw ready to release.
   if @is_up(id) {
     @draft = Draft()
@@ -171,7 +181,7 @@ pub fn Match.box_of(self, seat: Size) -> ThrowingBox { 4 - @seats.size / 2 + sea
 pub fn Match.seat_up(self) -> Size? {
   claim (result is not none) == (@stage() == :playing)
   claim if result is some(seat) {
-    seat < @seats.size and @game.end.next_side() == ends.side_at(seat)
+    seat < @seats.size and @seats[seat].is_taken() and @game.end.next_side() == ends.side_at(seat)
   }
 
   if @stage() != :playing { return none }
@@ -188,7 +198,21 @@ pub fn Match.seat_up(self) -> Size? {
 }
 
 pub fn Match.is_up(self, id: Str) -> Bool {
+  // The store's rules call this too, so only this claim would notice if it let in an assistant or
+  // an opponent.
+  claim if result {
+    any at in 0..@seats.size {
+      @seats[at] is :taken(player, _)
+        and player.id == id
+        and @game.end.next_side() == ends.side_at(at)
+    }
+  }
+
   @seat_up() is some(at) and @seats[at] is :taken(player, _) and player.id == id
+}
+
+pub proof fn one_player_is_up_at_a_time(contest: Match, one: Str, another: Str) {
+  claim if contest.is_up(one) and contest.is_up(another) { one == another }
 }
 
 pub fn Match.may_prepare(self, id: Str) -> Bool {
@@ -196,12 +220,20 @@ pub fn Match.may_prepare(self, id: Str) -> Bool {
 }
 
 pub fn Match.choose(edit self, id: Str, step: Int, option: Int) {
+  claim if succeeds {
+    (old self).may_prepare(id) and step == old @step and @step == step + 1
+  }
+
   @check_preparer(id, step)
   @draft = @draft.with_choice(option) else fail Refusal.no_such_option
   @step += 1
 }
 
 pub fn Match.go_back(edit self, id: Str, step: Int) {
+  claim if succeeds {
+    (old self).may_prepare(id) and step == old @step and @step == step + 1
+  }
+
   @check_preparer(id, step)
   @draft = @draft.without_last_choice() else fail Refusal.nothing_chosen
   @step += 1
@@ -214,6 +246,13 @@ fn Match.check_preparer(self, id: Str, step: Int) {
 
 // This can't read a clock or a random number, so the choices alone decide where the ball goes.
 pub fn Match.release(edit self, id: Str, step: Int) uses nothing {
+  claim succeeds
+    == ((old self).is_up(id) and step == old @step and (old @draft).throw() is not none)
+  claim if succeeds { @step == step + 1 } else { identical(self, old self) }
+
+  // What's rolled is the throw that was prepared.
+  claim before rolling.roll(_, _, rolled) { (old @draft).throw() == rolled }
+
   if @may_prepare(id) and not @is_up(id) { fail Refusal.only_the_player }
   @check_preparer(id, step)
   throw = @draft.throw() else fail Refusal.not_ready

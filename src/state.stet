@@ -32,31 +32,39 @@ pub State is saved_state.Stored {
       (was else now) is some(contest) and contest.includes(tx.user_id)
     })
 
-    tx.guard_rule("only the people in a match can change it", only_insiders)
+    kept_only_insiders = tx.keeps_rule("only the people in a match can change it", only_insiders)
+    proved require kept_only_insiders
 
     only_the_player_throws = matches.all_changes(before.matches, (_, was, now) => {
       (some(earlier), some(later)) = (was, now) else return true
       later.game == earlier.game or earlier.is_up(tx.user_id)
     })
 
-    tx.guard_rule(
+    kept_only_the_player_throws = tx.keeps_rule(
       "only the player who's up can change the court or the score",
       only_the_player_throws,
     )
+    proved require kept_only_the_player_throws
 
     only_own_draft = matches.all_changes(before.matches, (_, was, now) => {
       (some(earlier), some(later)) = (was, now) else return true
       later.draft == earlier.draft or earlier.may_prepare(tx.user_id)
     })
 
-    tx.guard_rule("only the player or their assistant can change a prepared throw", only_own_draft)
+    kept_only_own_draft = tx.keeps_rule(
+      "only the player or their assistant can change a prepared throw",
+      only_own_draft,
+    )
+    proved require kept_only_own_draft
 
     only_the_last_player = matches.all_changes(before.matches, (_, was, now) => {
       (some(earlier), none) = (was, now) else return true
       earlier.seats.all(seat => not seat.is_taken() or seat.person()?.id == tx.user_id)
     })
 
-    tx.guard_rule("a match is kept until its last player leaves", only_the_last_player)
+    kept_only_the_last_player =
+      tx.keeps_rule("a match is kept until its last player leaves", only_the_last_player)
+    proved require kept_only_the_last_player
 
     // Invitations don't count, or others could use up someone's room.
     playing = matches.count_by(it => it.role, (tx.user_id, Role.player.name))
@@ -116,13 +124,14 @@ pub fn State.leave_match(edit self, tx: Tx, id: Str) {
   }
 }
 
-// Takes a removed member out of some of their matches, and returns whether there may be more. The
-// library calls it as that member. Others can invite them to any number, so this works in batches.
+// Takes a removed member out of one of their matches, and returns false if there's none left. The
+// library calls it as that member until then, so no change is large however often they were
+// invited.
 pub fn State.remove_member(edit self, edit tx: Tx, _member_id: Str) -> Bool {
   State { matches: _ } = self  // A new table won't compile until it's listed here.
-  ids = @matches.all_with_key(it => it.person, tx.user_id).limit(200).keys()
-  for id in ids { @leave_match(tx, id) }
-  not ids.is_empty()
+  [id] = @matches.all_with_key(it => it.person, tx.user_id).limit(1).keys() else return false
+  @leave_match(tx, id)
+  true
 }
 
 fn State.find_match(self, person_id: Str, id: Str) -> Match {
