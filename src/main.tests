@@ -159,6 +159,18 @@ test "days between the choices, and restarts, change nothing about a throw" with
   })
 }
 
+test "a throw is still waiting when its player logs in again a year later" with scenarios {
+  with_server(() => {
+    (ann, _, path) = singles()
+    step = prepare(ann, path, straight)
+    seen = ann.get(path).body
+    move_clock(day * 365)
+    back = log_in("ann")
+    expect back.get(path).body == seen
+    expect back.post("{path}/release", at_step(step)).status() == 200
+  })
+}
+
 test "when a press is sent several times at once, it counts once" with scenarios {
   with_server(() => {
     (ann, _, path) = singles()

@@ -1,4 +1,5 @@
-// Checks the built server, on real sockets and files.
+// Runs the built server at its largest sizes: the longest team match, which is killed partway, and
+// a member with as many matches as they may have.
 import exec
 import json { Json }
 import settings
@@ -6,7 +7,20 @@ import web
 
 data Login is Json { name: Text, password: Text }
 data Joined is Json { token: Text }
-data Visit is Json { id: Text }
+data Player is Json { is_up: Bool }
+data Option is Json { number: Int, hint: Text = "" }
+data Menu is Json { step: Int, options: List<Option>, can_release: Bool }
+
+data Visit is Json {
+  id: Text,
+  stage: Text,
+  description: List<Text>,
+  players: List<Player>,
+  menu: Menu?,
+}
+
+data Listed is Json { id: Text }
+data Page is Json { matches: List<Listed>, next: Text? }
 
 // Starts the server, and waits until it says that it's ready.
 fn start() -> exec.Child {
@@ -27,9 +41,66 @@ fn join(name: Str) -> web.Client {
   api
 }
 
+// Follows the hints to the jack, so that the balls crowd around it. Otherwise it takes the middle
+// option.
+fn throw(player: web.Client, id: Str) -> Visit {
+  var visit = player.get_json<Visit>("/matches/{id}")
+  loop {
+    menu = visit.menu else panic("the player who's up has no menu")
+    request = json.object().put("step", menu.step)
+    if menu.can_release {
+      return player.post_json<Visit>("/matches/{id}/release", request.finish())
+    }
+
+    wanted = menu.options.first_where(
+      option => option.hint.contains("the jack")
+        and not option.hint.starts_with("Passes")
+        and not option.hint.starts_with("Too short")
+    )
+    number = wanted?.number else menu.options.size / 2 + 1
+    visit = player.post_json<Visit>("/matches/{id}/choose", request.put("option", number).finish())
+  }
+}
+
+fn fill_quota(ann: web.Client) {
+  singles = `{"red":["ann"],"blue":["bo"]}`
+  for _ in 1..1_000 { _ = ann.post_json<Visit>("/matches", singles) }
+  extra = ann.send("/matches", web.Request { method: "POST", body: :json(singles) })
+  if extra.status() != 409 { panic("a 1,001st match wasn't refused") }
+
+  var listed = 0, cursor = ""
+  loop {
+    page = ann.get_json<Page>("/matches?limit=100&from={cursor}")
+    listed += page.matches.size
+    cursor = page.next else break
+  }
+
+  if listed != 1_000 { panic("{listed} matches were listed") }
+}
+
 fn main() {
-  server = start()
-  (ann, _) = (join("ann"), join("bo"))
-  _ = ann.post_json<Visit>("/matches", `{"red":["ann"],"blue":["bo"]}`)
+  var server = start()
+  players = ["ann", "bo", "cy", "di", "ed", "flo"].map(join)  // in the order of their seats
+  teams = `{"red":["ann","cy","ed"],"blue":["bo","di","flo"],"ends":6}`
+  var visit = players[0].post_json<Visit>("/matches", teams)
+  id = copy visit.id
+  for guest in players[1..] {
+    visit = guest.post_json<Visit>("/matches/{id}/accept", "\{}")
+  }
+
+  for thrown in 0..6 * 13 {
+    if thrown == 40 {
+      seen = players[0].get_json<Visit>("/matches/{id}")
+      _ = exec.stop(server, :kill, 0s)
+      server = start()
+      if players[0].get_json<Visit>("/matches/{id}") != seen { panic("the court wasn't saved") }
+    }
+
+    up = visit.players.find_where(player => player.is_up) else panic("nobody is up")
+    visit = throw(players[up], id)
+  }
+
+  if visit.stage != "finished" { panic("the match didn't finish") }
+  fill_quota(players[0])
   if exec.stop(server, :term, 10s) is not :exited(0) { panic("the server didn't stop cleanly") }
 }
