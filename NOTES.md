@@ -15,3 +15,33 @@
 4. The side lying farther from the jack throws next, and a side with no balls left is always skipped.
 5. My side scores one point for each ball that's closer than the opponent's nearest, and no others.
 6. Only the people in my match can see it or change it.
+
+## Other rules
+### Playing
+- The court, the boxes, the V line and the six balls a side are those of official boccia.
+- Red throws the first jack, and it moves one seat to the right for each end. Whoever places the jack
+  throws the first ball.
+- A jack that's thrown out, or short of the V line, passes to the next seat, which is an opponent's.
+- A jack that's knocked out, or back over the V line, goes on the cross, or just in front of it if a
+  ball is in the way.
+- A ball is out once it touches a side line or the back line, or if it stops behind the throwing
+  line. A side with no ball in play lies farther away than one that has any.
+- Distances are between the balls' surfaces, rounded down to a millimetre. Equal readings are a tie.
+- Teammates share their side's balls in a fixed rotation, so a quick one can't throw ahead of a slow
+  one.
+- Directions are whole degrees, up to 62 either way, and a throw rolls 0.6 m to 13 m in steps of
+  10 cm. Any throw, including the jack's, may be soft, medium or hard. That only affects collisions.
+- Equal scores after the last end are a draw. There's no tie-break.
+- A visit lists the last 26 throws.
+
+### People
+- Any member can be invited, or named as an assistant, without being asked first. They can leave.
+- A player has one assistant at most, who may be anyone else, even an opponent.
+- Only the player who's up and their assistant see the throw that's being prepared.
+- If anyone declines or leaves before play begins, the match is off. After that, the next teammate
+  throws for a player who has left, and starts from no choices. A side with no players left forfeits,
+  unless the match is already over.
+- Someone who leaves can no longer see the match, and isn't named in it. It's deleted when its last
+  player leaves. Deleting an account leaves all of its matches.
+- A member can be a player in 1,000 matches, including finished ones that they haven't left.
+- A login lasts 30 days. A throw that's being prepared outlasts it.
