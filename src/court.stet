@@ -74,7 +74,12 @@ pub data Court { jack: Piece, balls: List<Ball> = [] }
 // The balls in order, and then the jack.
 pub fn Court.pieces(self) -> List<Piece> { @balls.map(ball => ball.piece) + [@jack] }
 
-pub fn Court.distance_mm(self, ball: Ball) -> Int { ball.piece.spot.gap_mm(@jack.spot) }
+pub fn Court.distance_mm(self, ball: Ball) -> Int {
+  // The claims about scoring and turns call this too, so they wouldn't notice a slip in it.
+  claim result == @jack.spot.gap_mm(ball.piece.spot)
+
+  ball.piece.spot.gap_mm(@jack.spot)
+}
 
 // One point for each ball that's closer to the jack than the opponent's nearest.
 pub fn Court.points(self, side: Side) -> Size {

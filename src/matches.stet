@@ -100,6 +100,15 @@ pub fn Match.roles(self) -> List<(Text, Role)> {
 }
 
 pub fn Match.includes(self, id: Str) -> Bool {
+  // The routes and the store's rules both call this, so only this claim would notice a slip in it.
+  claim result == any seat in @seats {
+    match seat {
+      :invited(guest) => guest.id == id
+      :taken(player, assistant) => player.id == id or assistant?.id == id
+      :declined | :vacated => false
+    }
+  }
+
   @seats.any(seat => seat.person()?.id == id or seat.assistant()?.id == id)
 }
 
