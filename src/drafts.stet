@@ -63,11 +63,28 @@ pub fn Draft.question(self) -> Question uses nothing {
 
 // This is none until every choice has been made.
 pub fn Draft.throw(self) -> Throw? {
+  claim (result is not none) == (@picks.size == 7)
+
+  // The choices are the digits of the direction and the strength, in base five, and the softness.
+  claim if result is some(throw) {
+    throw.direction == -62 + 25 * @picks[0] + 5 * @picks[1] + @picks[2]
+      and throw.strength == 6 + 25 * @picks[3] + 5 * @picks[4] + @picks[5]
+      and Int(throw.softness) == @picks[6]
+  }
+
   if @question() is :ready(throw) { throw } else { none }
+}
+
+// There are six lists of five options, and then one of three.
+pub spec fn Draft.offers(self, option: Int) -> Bool {
+  (@picks.size < 6 and 1 <= option <= 5) or (@picks.size == 6 and 1 <= option <= 3)
 }
 
 // Options are numbered from 1. Returns none if the current list has no such option.
 pub fn Draft.with_choice(self, option: Int) -> Draft? {
+  claim (result is not none) == @offers(option)
+  claim if result is some(next) { next.picks == @picks + [option - 1] }
+
   option_count = match @question() {
     :direction(options) | :strength(_, options) => options.size
     :softness(_, _) => Softness.all.size
@@ -79,6 +96,9 @@ pub fn Draft.with_choice(self, option: Int) -> Draft? {
 
 // Returns none if nothing has been chosen.
 pub fn Draft.without_last_choice(self) -> Draft? {
+  claim (result is none) == @picks.is_empty()
+  claim if result is some(earlier) { earlier.picks + [@picks[@picks.size - 1]] == @picks }
+
   if @picks.is_empty() { none } else { Draft { picks: @picks[..@picks.size - 1] } }
 }
 

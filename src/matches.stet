@@ -116,10 +116,22 @@ pub type Stage = inviting | called_off | playing | forfeited | finished
 pub Stage is Json
 
 pub fn Match.stage(self) -> Stage {
+  // Play needs everyone to have accepted, a throw to be due, and a player on each side.
+  claim (result == :called_off) == @seats.has(:declined)
+  claim (result is :inviting | :called_off) == not @has_begun()
+  claim (result == :finished) == (@has_begun() and @game.end.next_side() is none)
+  claim if result is :playing | :forfeited {
+    (result == :playing) == (@has_players(:red) and @has_players(:blue))
+  }
+
   if @seats.any(seat => seat is :declined) { return :called_off }
   if @seats.any(seat => seat is :invited(_)) { return :inviting }
   if @game.is_over() { return :finished }
   if @has_players(:red) and @has_players(:blue) { :playing } else { :forfeited }
+}
+
+spec fn Match.has_begun(self) -> Bool {
+  every seat in @seats { seat is :taken(_, _) | :vacated }
 }
 
 pub fn Match.has_players(self, side: Side) -> Bool {
@@ -184,7 +196,12 @@ pub fn Match.leave(edit self, id: Str) {
 }
 
 // The players take the middle boxes.
-pub fn Match.box_of(self, seat: Size) -> ThrowingBox { 4 - @seats.size / 2 + seat }
+pub fn Match.box_of(self, seat: Size) -> ThrowingBox {
+  // As many boxes are empty on the left as on the right.
+  claim (result - 1) - seat == (6 - result) - (@seats.size - 1 - seat)
+
+  4 - @seats.size / 2 + seat
+}
 
 // The seat of the player who's up, while the match is being played.
 pub fn Match.seat_up(self) -> Size? {
@@ -217,6 +234,11 @@ pub fn Match.is_up(self, id: Str) -> Bool {
     }
   }
 
+  // Nor is it a teammate, and the player whose turn it is can't be left out.
+  claim result == any at, seat in @seats {
+    @seat_up() == at and seat is :taken(player, _) and player.id == id
+  }
+
   @seat_up() is some(at) and @seats[at] is :taken(player, _) and player.id == id
 }
 
@@ -225,12 +247,23 @@ pub proof fn one_player_is_up_at_a_time(contest: Match, one: Str, another: Str) 
 }
 
 pub fn Match.may_prepare(self, id: Str) -> Bool {
+  // It's the player who's up and that player's own assistant, and nobody else.
+  claim result == any at, seat in @seats {
+    @seat_up() == at
+      and seat is :taken(player, assistant)
+      and (player.id == id or assistant?.id == id)
+  }
+
   @is_up(id) or (@seat_up() is some(at) and @seats[at].assistant()?.id == id)
 }
 
 pub fn Match.choose(edit self, id: Str, step: Int, option: Int) {
+  claim succeeds
+    == ((old self).may_prepare(id) and step == old @step and (old @draft).offers(option))
   claim if succeeds {
-    (old self).may_prepare(id) and step == old @step and @step == step + 1
+    @step == step + 1 and @draft.picks == (old @draft).picks + [option - 1]
+  } else {
+    identical(self, old self)
   }
 
   @check_preparer(id, step)
@@ -239,8 +272,12 @@ pub fn Match.choose(edit self, id: Str, step: Int, option: Int) {
 }
 
 pub fn Match.go_back(edit self, id: Str, step: Int) {
+  claim succeeds
+    == ((old self).may_prepare(id) and step == old @step and (old @draft).picks.size > 0)
   claim if succeeds {
-    (old self).may_prepare(id) and step == old @step and @step == step + 1
+    @step == step + 1 and (old @draft).without_last_choice() == @draft
+  } else {
+    identical(self, old self)
   }
 
   @check_preparer(id, step)
