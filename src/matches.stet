@@ -40,6 +40,13 @@ pub type Match {
   pub readonly draft: Draft = Draft(),
   pub readonly step: Size = 0,
 }
+  // Nobody has two seats, so nobody plays against themselves or is left behind in one.
+  claim every at, seat in @seats {
+    every other in 0..at {
+      seat.person() is none or seat.person()?.id != @seats[other].person()?.id
+    }
+  }
+
   // A step that's been shown with one throw or court is never current with another.
   claim every method {
     @step > old @step or (@step == old @step and @draft == old @draft and @game == old @game)
@@ -66,6 +73,20 @@ pub table Refusal | status: u16 | message: Literal {
 
 // The host takes a seat at once, and everyone else is invited.
 pub fn Match.new(host_id: Str, red: [Person], blue: [Person], end_count: EndCount) -> Match {
+  claim if succeeds {
+    result.game == Game(end_count)
+      and result.draft.picks.is_empty()
+      and result.seats.size == 2 * red.size
+  }
+
+  // Each side's players sit in the order that they were named.
+  claim if succeeds {
+    every at, seat in result.seats {
+      person = if at % 2 == 0 { red[at / 2] } else { blue[at / 2] }
+      seat == if person.id == host_id { Seat.taken(person, none) } else { Seat.invited(person) }
+    }
+  }
+
   if red.size != blue.size or not (1 <= red.size <= 3) { fail Refusal.uneven_sides }
   var people = List<Person>()
   for rank, person in red { people.extend([person, blue[rank]]) }
@@ -147,6 +168,19 @@ pub fn Match.winner(self) -> Side? {
 }
 
 pub fn Match.accept(edit self, id: Str) {
+  claim succeeds
+    == ((old self).stage() == :inviting
+      and any seat in old @seats { seat is :invited(guest) and guest.id == id })
+  claim if succeeds { @differs_only_in_seats(old self) } else { identical(self, old self) }
+
+  // The guest takes their own seat, and no other seat changes.
+  claim if succeeds {
+    every at, seat in old @seats {
+      @seats[at]
+        == if seat is :invited(guest) and guest.id == id { Seat.taken(guest, none) } else { seat }
+    }
+  }
+
   if @stage() != :inviting { fail Refusal.not_invited }
   for edit seat in @seats {
     if seat is :invited(person) and person.id == id {
@@ -160,6 +194,23 @@ pub fn Match.accept(edit self, id: Str) {
 
 // A player chooses their own assistant, or none. A throw that's being prepared stays as it is.
 pub fn Match.set_assistant(edit self, id: Str, take assistant: Person?) {
+  claim succeeds
+    == (assistant?.id != id
+      and any seat in old @seats { seat is :taken(player, _) and player.id == id })
+  claim if succeeds { @differs_only_in_seats(old self) } else { identical(self, old self) }
+
+  // Everyone keeps their seat, and the other players keep their assistants.
+  claim if succeeds {
+    every at, seat in old @seats {
+      @seats[at]
+        == if seat is :taken(player, _) and player.id == id {
+          Seat.taken(player, assistant)
+        } else {
+          seat
+        }
+    }
+  }
+
   for edit seat in @seats {
     if seat is :taken(player, _) and player.id == id {
       if assistant?.id == id { fail Refusal.own_assistant }
@@ -173,10 +224,32 @@ pub fn Match.set_assistant(edit self, id: Str, take assistant: Person?) {
 
 // Takes someone out of the match, whether they play, assist or are only invited.
 pub fn Match.leave(edit self, id: Str) {
+  claim not @includes(id)
+
+  // Someone else's leaving doesn't disturb a player who's choosing.
+  claim if (old self).is_up(id) {
+    @draft.picks.is_empty() and @step == old @step + 1
+  } else {
+    @differs_only_in_seats(old self)
+  }
+
   // No other player loses their seat.
   claim @seats.size == (old @seats).size
   claim every at, seat in old @seats {
     if seat.is_taken() and seat.person()?.id != id { @seats[at].is_taken() }
+  }
+
+  // Their own seat is given up, and a player whom they assisted is left with no assistant.
+  claim every at, seat in old @seats {
+    @seats[at] == match seat {
+      :invited(person) | :taken(person, _) if person.id == id => if (old self).has_begun() {
+        Seat.vacated
+      } else {
+        Seat.declined
+      }
+      :taken(player, some(assistant)) if assistant.id == id => Seat.taken(player, none)
+      else => seat
+    }
   }
 
   // The teammate who takes over mustn't find someone else's throw ready to release.
@@ -193,6 +266,10 @@ pub fn Match.leave(edit self, id: Str) {
       seat = :taken(player, none)
     }
   }
+}
+
+spec fn Match.differs_only_in_seats(self, was: Match) -> Bool {
+  @seats.size == was.seats.size and @game == was.game and @draft == was.draft and @step == was.step
 }
 
 // The players take the middle boxes.
