@@ -15,6 +15,7 @@
 4. The side lying farther from the jack throws next, and a side with no balls left is always skipped.
 5. My side scores one point for each ball that's closer than the opponent's nearest, and no others.
 6. Only the people in my match can see it or change it.
+7. Nobody else can take my seat, accept for me, remove me or choose my assistant.
 
 ## Other rules
 ### Playing

@@ -182,3 +182,6 @@ test "a side forfeits once all its players have left, unless the match is alread
   singles.leave("ann")
   expect singles.stage() == :finished and singles.winner() == :red
 }
+
+// Makes a change that no method of Match does, so that the store's rules can be tried on it.
+pub fn with_seats(contest: Match, seats: Seats) -> Match { Match { ..contest, seats } }

@@ -3,7 +3,9 @@ import error
 import server/http { SignedIn }
 import server/saved_state { Tx }
 import server/store
-import ./matches { Match, Role }
+import ./drafts { Draft }
+import ./games { Game }
+import ./matches { Match, Role, Seat }
 
 pub data MatchIndexes { person: store.Index<Text>, role: store.Index<(Text, Text)> }
 
@@ -34,6 +36,28 @@ pub State is saved_state.Stored {
 
     kept_only_insiders = tx.keeps_rule("only the people in a match can change it", only_insiders)
     proved require kept_only_insiders
+
+    only_own_seat = matches.all_changes(before.matches, (_, was, now) => {
+      (some(earlier), some(later)) = (was, now) else return true
+      later.seats.size == earlier.seats.size
+        and every at, seat in earlier.seats { may_change_seat(tx.user_id, seat, later.seats[at]) }
+    })
+
+    kept_only_own_seat = tx.keeps_rule("nobody can take or change another's seat", only_own_seat)
+    proved require kept_only_own_seat
+
+    starts_fresh = matches.all_changes(before.matches, (_, was, now) => {
+      (none, some(contest)) = (was, now) else return true
+      contest.game == Game(contest.game.end_count)
+        and contest.draft == Draft()
+        and contest.seats.all(seat => {
+          seat is :invited(_) or (seat is :taken(host, none) and host.id == tx.user_id)
+        })
+    })
+
+    kept_starts_fresh =
+      tx.keeps_rule("a new match is unplayed, and seats only its host", starts_fresh)
+    proved require kept_starts_fresh
 
     only_the_player_throws = matches.all_changes(before.matches, (_, was, now) => {
       (some(earlier), some(later)) = (was, now) else return true
@@ -73,6 +97,19 @@ pub State is saved_state.Stored {
       playing <= 1_000,
       message: "You are in too many matches. Leave an old one first.",
     )
+  }
+}
+
+// A seat never passes to someone else. Only its own person can accept it, give it up or name its
+// assistant, though an assistant may step down.
+fn may_change_seat(user_id: Str, was: Seat, now: Seat) -> Bool {
+  if now == was { return true }
+  match (was, now) {
+    (:invited(person) | :taken(person, _), :declined | :vacated) => person.id == user_id
+    (:invited(guest), :taken(player, _)) => player == guest and guest.id == user_id
+    (:taken(player, assistant), :taken(successor, new_assistant)) => successor == player
+      and (player.id == user_id or (assistant?.id == user_id and new_assistant is none))
+    (_, :invited(_)) | (:declined | :vacated, _) => false
   }
 }
 

@@ -1,6 +1,6 @@
 // These tests break each rule in `State.rules` on purpose. The routes never do, so nothing else
 // would notice if a rule were weakened or removed.
-import ./matches { Person, assisted, make, prepare, straight }
+import ./matches { Person, assisted, make, prepare, started, straight, with_seats }
 
 fn person(name: Str) -> Person { Person { id: name, name } }
 
@@ -31,6 +31,65 @@ test "a member plays in at most 1,000 matches, however many they're invited to" 
   _ = after.add_match(edit tx, Match(host, [person(host)], [person(guest)], 1))
   saved_state.run_rules(before, after, edit tx)
   expect (tx.broken_rule is none) == (host == "bo")
+}
+
+// Ann, Bo, Cy and Di play in `assisted()`, and Ada assists Ann. Eve has nothing to do with it.
+const everyone: List<Text> = ["ann", "bo", "cy", "di", "ada", "eve"]
+
+fn allowed_for(was: Match?, now: Match?) -> List<Text> {
+  everyone.filter(user_id => is_allowed(user_id, was, now))
+}
+
+fn with_seat(contest: Match, at: Size, seat: Seat) -> Match {
+  var seats: List<Seat> = copy contest.seats
+  seats[at] = seat
+  with_seats(contest, seats)
+}
+
+// Who may put this in the place of Ann's seat.
+fn may_reseat_ann(seat: Seat) -> List<Text> {
+  allowed_for(assisted(), with_seat(assisted(), 0, seat))
+}
+
+test may_reseat_ann {
+  :vacated                             => ["ann"]
+  :declined                            => ["ann"]
+  :taken(person("ann"), person("bo"))  => ["ann"]
+  :taken(person("ann"), none)          => ["ann", "ada"]
+  :taken(person("ada"), none)          => []
+  :taken(person("eve"), person("ada")) => []
+  :taken(Person { id: "ann", name: "bo" }, person("ada")) => []
+  :invited(person("ann"))              => []
+}
+
+test "only a guest can answer their invitation" {
+  answer = each(Seat.taken(person("bo"), none), Seat.declined)
+  expect allowed_for(invitation(), with_seat(invitation(), 1, answer)) == ["bo"]
+}
+
+test "an invitation can't be handed on" {
+  stand_in = each(Seat.taken(person("eve"), none), Seat.invited(person("eve")))
+  expect allowed_for(invitation(), with_seat(invitation(), 1, stand_in)).is_empty()
+}
+
+test "a seat that was given up stays empty" {
+  was = with_seat(assisted(), 2, each(Seat.vacated, Seat.declined))
+  expect allowed_for(was, with_seat(was, 2, :taken(person(each("cy", "ada")), none))).is_empty()
+}
+
+test "seats can't be swapped, added or taken away" {
+  (pairs, singles) = (started("ann cy", "bo di"), started("ann", "bo"))
+  expect allowed_for(pairs, started("cy ann", "bo di")).is_empty()
+  expect allowed_for(pairs, singles).is_empty() and allowed_for(singles, pairs).is_empty()
+}
+
+test "a new match is unplayed, and seats only its host" {
+  expect allowed_for(none, invitation()) == ["ann"]
+  expect allowed_for(none, started("ann", "bo")).is_empty()
+
+  var begun = started("ann", "bo")
+  if each(true, false) { make(edit begun, straight) } else { prepare(edit begun, "ann", straight) }
+  expect allowed_for(none, with_seats(begun, invitation().seats)).is_empty()
 }
 
 test "only the player who's up can change the court or the score" {
