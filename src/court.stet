@@ -72,7 +72,12 @@ pub data Ball { side: Side, number: Int, piece: Piece }
 pub data Court { jack: Piece, balls: List<Ball> = [] }
 
 // The balls in order, and then the jack.
-pub fn Court.pieces(self) -> List<Piece> { @balls.map(ball => ball.piece) + [@jack] }
+pub fn Court.pieces(self) -> List<Piece> {
+  claim result.size == @balls.size + 1 and result[@balls.size] == @jack
+  claim every at, ball in @balls { result[at] == ball.piece }
+
+  @balls.map(ball => ball.piece) + [@jack]
+}
 
 pub fn Court.distance_mm(self, ball: Ball) -> Int {
   // The claims about scoring and turns call this too, so they wouldn't notice a slip in it.

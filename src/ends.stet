@@ -1,7 +1,7 @@
 // One end: the jack and then six balls a side. This decides whose turn it is, and applies a throw.
 import server/store
 import ./court { Ball, Court, Piece, Side, Spot, cross, millimetre }
-import ./rolling { Throw, ThrowingBox }
+import ./rolling { Landing, Throw, ThrowingBox }
 
 pub const balls_per_side = 6
 
@@ -86,6 +86,26 @@ pub fn End.play(edit self, box: ThrowingBox, throw: Throw) -> Outcome uses nothi
         - if (old @court) is not none and (old self).next_side() == side { 1 } else { 0 }
   }
 
+  // A jack stays where it stops. If it's out or short, it passes to the next seat.
+  claim if (old @court) is none {
+    if rolling.roll([], box, throw).thrown is some(spot) and spot.suits_jack() {
+      @court == Court { jack: Piece { spot, softness: throw.softness } }
+        and @opener == old @opener
+        and @last_side == old @last_side
+    } else {
+      @court is none and @opener == old @opener + 1 and @last_side == side_at(@opener)
+    }
+  }
+
+  // A ball is rolled among all that's on the court, which is then as that roll left it.
+  claim if (old @court) is some(before) and (old self).next_side() is some(side) {
+    landing = rolling.roll(before.pieces(), box, throw)
+    @court is some(after)
+      and is_outcome(before, side, balls_per_side - @balls_left(side), throw, landing, after)
+      and @last_side == side
+      and @opener == old @opener
+  }
+
   side = @next_side() else panic("the end isn't over")
   before = @court else return @play_jack(box, throw)
   number = balls_per_side - @balls_left(side) + 1
@@ -94,6 +114,47 @@ pub fn End.play(edit self, box: ThrowingBox, throw: Throw) -> Outcome uses nothi
   @last_side = side
   if side == :red { @red_left -= 1 } else { @blue_left -= 1 }
   :ball(outcome)
+}
+
+// Whether `after` is the court that's left when this side's ball has landed so.
+spec fn is_outcome(
+  before: Court,
+  side: Side,
+  number: Int,
+  throw: Throw,
+  landing: Landing,
+  after: Court,
+) -> Bool {
+  opaque
+
+  after.balls
+      == survivors(before.balls, landing.others) + newcomer(side, number, throw, landing.thrown)
+    and after.jack.softness == before.jack.softness
+    and landing.others.get(before.balls.size) is some(stop)
+    and is_jack_settled(stop, after.balls, after.jack.spot)
+}
+
+// The balls that are still in play, each where it stopped and otherwise as it was.
+spec fn survivors(balls: [Ball], stops: [Spot?]) -> [Ball] {
+  ball = balls.last() else return []
+  earlier = survivors(balls[..balls.size - 1], stops)
+  some(some(spot)) = stops.get(balls.size - 1) else return earlier
+  earlier + [Ball { ..ball, piece: Piece { ..ball.piece, spot } }]
+}
+
+spec fn newcomer(side: Side, number: Int, throw: Throw, stop: Spot?) -> [Ball] {
+  spot = stop else return []
+  [Ball { side, number, piece: Piece { spot, softness: throw.softness } }]
+}
+
+// The jack lies where it stopped if that's in play. Otherwise it's on the cross, or in front of it
+// if that's taken.
+spec fn is_jack_settled(stop: Spot?, balls: [Ball], now: Spot) -> Bool {
+  if stop is some(spot) and spot.suits_jack() { return now == spot }
+  now.x == cross.x
+    and now.y <= cross.y
+    and (now == cross or any ball in balls { ball.piece.spot.overlaps(cross) })
+    and every ball in balls { not ball.piece.spot.overlaps(now) }
 }
 
 fn End.play_jack(edit self, box: ThrowingBox, throw: Throw) -> Outcome {
@@ -114,9 +175,13 @@ fn play_ball(
   box: ThrowingBox,
   throw: Throw,
 ) -> (Court, BallOutcome) {
+  claim is_outcome(before, side, number, throw, rolling.roll(before.pieces(), box, throw), result.0)
+
   landing = rolling.roll(before.pieces(), box, throw)
   var balls = List<Ball>(), moved = List<Ball>(), knocked_out = List<Ball>()
   for index, ball in before.balls {
+    invariant balls == survivors(before.balls[..index], landing.others)
+
     if landing.others[index] is some(spot) {
       balls.push(Ball { ..ball, piece: Piece { ..ball.piece, spot } })
       if spot != ball.piece.spot { moved.push(ball) }
@@ -138,6 +203,8 @@ fn play_ball(
 // A jack that's knocked out, or back over the V line, goes on the cross. If a ball is in the way
 // there, it goes as little in front of the cross as it can.
 fn settle_jack(was: Spot, stop: Spot?, balls: [Ball]) -> (Spot, JackFate) {
+  claim is_jack_settled(stop, balls, result.0)
+
   if stop is some(spot) and spot.suits_jack() {
     return (spot, if spot == was { :untouched } else { :moved })
   }
