@@ -16,11 +16,17 @@ pub type End {
   pub readonly red_left: BallCount = balls_per_side,
   pub readonly blue_left: BallCount = balls_per_side,
 }
+  // No ball is thrown before the jack is in play.
+  claim @court is not none or (@red_left == balls_per_side and @blue_left == balls_per_side)
 
 pub End is store.Row
 pub End is Equal
 
-pub fn End.new(opener: Size) -> End { End { opener, last_side: side_at(opener) } }
+pub fn End.new(opener: Size) -> End {
+  claim result.court is none and result.next_side() == side_at(opener)
+
+  End { opener, last_side: side_at(opener) }
+}
 
 // Seats alternate between the sides, beginning with red.
 pub fn side_at(seat: Int) -> Side {
@@ -155,6 +161,13 @@ spec fn is_jack_settled(stop: Spot?, balls: [Ball], now: Spot) -> Bool {
     and now.y <= cross.y
     and (now == cross or any ball in balls { ball.piece.spot.overlaps(cross) })
     and every ball in balls { not ball.piece.spot.overlaps(now) }
+}
+
+// The end as it would be after this throw. It's for claims, which can't call `play`.
+pub fn End.after(self, box: ThrowingBox, throw: Throw) -> End {
+  var end = copy self
+  if end.next_side() is not none { _ = end.play(box, throw) }
+  end
 }
 
 fn End.play_jack(edit self, box: ThrowingBox, throw: Throw) -> Outcome {

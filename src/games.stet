@@ -20,22 +20,46 @@ pub type Game {
   pub readonly end: End = End(0),
   pub readonly reports: List<Report> = [],
 }
+  // Play stops exactly when every end has been scored.
+  claim @finished.size <= @end_count
+  claim (@finished.size == @end_count) == (@end.red_left == 0 and @end.blue_left == 0)
 
 pub Game is store.Row
 pub Game is Equal
 
-pub fn Game.new(end_count: EndCount) -> Game { Game { end_count } }
+pub fn Game.new(end_count: EndCount) -> Game {
+  claim result.end_count == end_count and result.finished.is_empty() and result.end == End(0)
 
-pub fn Game.is_over(self) -> Bool { @end.next_side() is none }
+  Game { end_count }
+}
+
+pub fn Game.is_over(self) -> Bool {
+  claim result == (@finished.size == @end_count)
+
+  @end.next_side() is none
+}
 
 pub fn Game.end_number(self) -> Int { min(@finished.size + 1, @end_count) }
 
 // No total is stored, so the score can't drift from the courts that earned it.
-pub fn Game.score(self, side: Side) -> Int { @finished.sum(court => court.points(side)) }
+pub fn Game.score(self, side: Side) -> Int {
+  claim result == @points_earned(side)
+
+  @finished.sum(court => court.points(side))
+}
+
+// One for each ball that was closer than all of the opponent's when its end finished.
+pub spec fn Game.points_earned(self, side: Side) -> Int {
+  @finished.sum(
+    court => court.balls.count(ball => ball.side == side and court.beats_opponents(ball))
+  )
+}
 
 // Returns none if the scores are level.
 pub fn Game.side_ahead(self) -> Side? {
-  claim every side: Side { (result == side) == (@score(side) > @score(side.other())) }
+  claim every side: Side {
+    (result == side) == (@points_earned(side) > @points_earned(side.other()))
+  }
 
   (red, blue) = (@score(:red), @score(:blue))
   if red > blue { :red } else if blue > red { :blue } else { none }
@@ -53,8 +77,24 @@ pub fn Game.play(edit self, seat: Size, box: ThrowingBox, throw: Throw) uses not
     @finished == old @finished
   }
 
+  // The court that's scored is the one that the end's last ball left.
+  spec played = (old @end).after(box, throw)
+  claim if played.next_side() is none {
+    played.court is some(court)
+      and @finished == old @finished + [court]
+      and @end == if @finished.size < @end_count { End(@finished.size) } else { played }
+  } else {
+    @finished == old @finished and @end == played
+  }
+
+  claim @end_count == old @end_count
+
+  // The players are told of the throw that was made, and of who made it.
+  claim @reports.last() is some(report) and report.seat == seat and report.throw == throw
+
+  number = @end_number()
   outcome = @end.play(box, throw)
-  @reports.push(Report { end: @end_number(), seat, throw, outcome })
+  @reports.push(Report { end: number, seat, throw, outcome })
   if @reports.size > reports_kept { @reports.remove(0) }
 
   if @end.next_side() is none and @end.court is some(court) {

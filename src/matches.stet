@@ -160,6 +160,14 @@ pub fn Match.has_players(self, side: Side) -> Bool {
 }
 
 pub fn Match.winner(self) -> Side? {
+  claim every side: Side {
+    (result == side) == match @stage() {
+      :finished => @game.points_earned(side) > @game.points_earned(side.other())
+      :forfeited => @has_players(side)
+      :inviting | :called_off | :playing => false
+    }
+  }
+
   match @stage() {
     :finished => @game.side_ahead()
     :forfeited => Side.all.first_where(side => @has_players(side))

@@ -9,6 +9,10 @@ import ./menus { Menu }
 
 pub data Score is Json { red: Int, blue: Int }
 
+pub spec fn Score.is_earned_in(self, contest: Match) -> Bool {
+  @red == contest.game.points_earned(:red) and @blue == contest.game.points_earned(:blue)
+}
+
 // `name` is none once the player has left.
 pub data Player {
   name: Text?,
@@ -26,6 +30,8 @@ pub Player is Json { writes_null = true }
 pub data Summary is Json { id: Text, stage: Stage, players: List<Player>, score: Score }
 
 pub fn Summary.new(id: Str, contest: Match, viewer_id: Str) -> Summary {
+  claim result.score.is_earned_in(contest)
+
   Summary {
     id,
     stage: contest.stage(),
@@ -50,6 +56,8 @@ pub data Visit {
 pub Visit is Json { writes_null = true }
 
 pub fn Visit.new(id: Str, contest: Match, viewer_id: Str) -> Visit {
+  claim result.score.is_earned_in(contest) and result.winner == contest.winner()
+
   Visit {
     id,
     stage: contest.stage(),
