@@ -102,3 +102,10 @@ pub fn Game.play(edit self, seat: Size, box: ThrowingBox, throw: Throw) uses not
     if @finished.size < @end_count { @end = End(@finished.size) }
   }
 }
+
+// The game as it would be after this throw. It's for claims, which can't call `play`.
+pub fn Game.after(self, seat: Size, box: ThrowingBox, throw: Throw) -> Game {
+  var game = copy self
+  if not game.is_over() { game.play(seat, box, throw) }
+  game
+}

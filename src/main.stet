@@ -9,8 +9,14 @@ import server/http
 import server/members
 import server/saved_state
 import ./accounts
+import ./games
+import ./matches
 import ./routes
 import ./state { database }
+
+// No other route can throw, and there's no way round the checks in `Match.release`.
+claim never uses matches.Match.release except [routes.release]
+claim never uses games.Game.play except [matches.Match.release]
 
 fn add_routes(edit router: http.Router<Text>) {
   accounts.add_routes(edit router)

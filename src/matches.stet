@@ -52,6 +52,9 @@ pub type Match {
     @step > old @step or (@step == old @step and @draft == old @draft and @game == old @game)
   }
 
+  // Nothing but a release changes the court or the score, so a last choice never throws by itself.
+  claim every method except [release] { @game == old @game }
+
 pub Match is store.Row
 pub Match is Equal
 
@@ -295,6 +298,16 @@ pub fn Match.seat_up(self) -> Size? {
     seat < @seats.size and @seats[seat].is_taken() and @game.end.next_side() == ends.side_at(seat)
   }
 
+  // It's the first player who's still there, counting on from where the side's rotation has got to.
+  claim if result is some(seat) {
+    (team_size, due) = (@seats.size / 2, @game.end.rotation(ends.side_at(seat)))
+    every mate in 0..@seats.size {
+      if ends.side_at(mate) == ends.side_at(seat) and @seats[mate].is_taken() {
+        (seat / 2 - due).floor_mod(team_size) <= (mate / 2 - due).floor_mod(team_size)
+      }
+    }
+  }
+
   if @stage() != :playing { return none }
   side = try @game.end.next_side()
   (first, team_size) = (if side == :red { 0 } else { 1 }, @seats.size / 2)
@@ -381,8 +394,19 @@ pub fn Match.release(edit self, id: Str, step: Int) uses nothing {
     == ((old self).is_up(id) and step == old @step and (old @draft).throw() is not none)
   claim if succeeds { @step == step + 1 } else { identical(self, old self) }
 
-  // What's rolled is the throw that was prepared.
-  claim before rolling.roll(_, _, rolled) { (old @draft).throw() == rolled }
+  claim if succeeds { @is_release_of(old self) }
+
+  // What's rolled is the throw that was prepared, from the player's box, at what's on the court.
+  claim before rolling.roll(pieces, box, rolled) {
+    (old @draft).throw() == rolled
+      and (old self).seat_up() is some(seat)
+      and box == (old self).box_of(seat)
+      and if (old @game).end.court is some(court) {
+        pieces == court.pieces()
+      } else {
+        pieces.is_empty()
+      }
+  }
 
   if @may_prepare(id) and not @is_up(id) { fail Refusal.only_the_player }
   @check_preparer(id, step)
@@ -391,4 +415,14 @@ pub fn Match.release(edit self, id: Str, step: Int) uses nothing {
   @game.play(seat, @box_of(seat), throw)
   @draft = Draft()
   @step += 1
+}
+
+// Whether this is `was` after its prepared throw has been made, once, by the player who was up. The
+// next throw starts from no choices.
+pub spec fn Match.is_release_of(self, was: Match) -> Bool {
+  was.seat_up() is some(seat)
+    and was.draft.throw() is some(throw)
+    and @game == was.game.after(seat, was.box_of(seat), throw)
+    and @draft.picks.is_empty()
+    and @seats == was.seats
 }

@@ -94,14 +94,21 @@ data Choice is Json { step: Int, option: Int }
 data AtStep is Json { step: Int }
 
 fn choose(caller: SignedIn<Text>, request: Request, id: Str, choice: Choice) -> Response {
+  claim before Match.choose(_, _, step, option) { step == choice.step and option == choice.option }
+
   act(caller, request, id, (contest, tx) => contest.choose(tx.user_id, choice.step, choice.option))
 }
 
 fn go_back(caller: SignedIn<Text>, request: Request, id: Str, at: AtStep) -> Response {
+  claim before Match.go_back(_, _, step) { step == at.step }
+
   act(caller, request, id, (contest, tx) => contest.go_back(tx.user_id, at.step))
 }
 
 fn release(caller: SignedIn<Text>, request: Request, id: Str, at: AtStep) -> Response {
+  // It's the step that the player saw that is checked, and not whichever is current.
+  claim before Match.release(_, _, step) { step == at.step }
+
   act(caller, request, id, (contest, tx) => contest.release(tx.user_id, at.step))
 }
 
