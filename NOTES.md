@@ -9,7 +9,8 @@
   way to hurry or replace someone. The others can wait, or leave the match.
 
 ## Rules that must always hold
-1. Nobody but me can release my throw: not my assistant, a teammate or an opponent.
+1. Nobody but me can release my throw: not my assistant, a teammate or an opponent. Nothing else
+   changes the court or the score, so my last choice never throws by itself.
 2. However long I take, the same choices give the same throw.
 3. The throw that's released is the one that I was shown, and a press that's sent twice counts once.
 4. The side lying farther from the jack throws next, and a side with no balls left is always skipped.

@@ -183,5 +183,7 @@ test "a side forfeits once all its players have left, unless the match is alread
   expect singles.stage() == :finished and singles.winner() == :red
 }
 
-// Makes a change that no method of Match does, so that the store's rules can be tried on it.
+// These make changes that no method of Match does, so that the store's rules can be tried on them.
 pub fn with_seats(contest: Match, seats: Seats) -> Match { Match { ..contest, seats } }
+pub fn with_draft(contest: Match, draft: Draft) -> Match { Match { ..contest, draft } }
+pub fn with_step(contest: Match, step: Size) -> Match { Match { ..contest, step } }

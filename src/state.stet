@@ -70,6 +70,41 @@ pub State is saved_state.Stored {
     )
     proved require kept_only_the_player_throws
 
+    only_by_release = matches.all_changes(before.matches, (_, was, now) => {
+      (some(earlier), some(later)) = (was, now) else return true
+      later.game == earlier.game or uses_up_ready_throw(earlier, later)
+    })
+
+    kept_only_by_release =
+      tx.keeps_rule("the court changes only by a throw that was already prepared", only_by_release)
+    proved require kept_only_by_release
+
+    // The new court and score are exactly that throw's. This is proved and not guarded, since a
+    // guard would roll every ball twice.
+    if not tx.skips_proof {
+      proved require every id: Text {
+        if before.matches.row(id) is some(earlier) and matches.row(id) is some(later) {
+          later.game == earlier.game or later.is_release_of(earlier)
+        }
+      }
+    }
+
+    // A step that came back would make an old press count again, and anyone who could move it on
+    // could keep a player from ever throwing.
+    step_moves_on = matches.all_changes(before.matches, (_, was, now) => {
+      (some(earlier), some(later)) = (was, now) else return true
+      if later.draft == earlier.draft and later.game == earlier.game {
+        later.step == earlier.step
+          or (later.step > earlier.step and earlier.may_prepare(tx.user_id))
+      } else {
+        later.step > earlier.step
+      }
+    })
+
+    kept_step_moves_on =
+      tx.keeps_rule("the step moves on with the throw, and never back", step_moves_on)
+    proved require kept_step_moves_on
+
     only_own_draft = matches.all_changes(before.matches, (_, was, now) => {
       (some(earlier), some(later)) = (was, now) else return true
       later.draft == earlier.draft or earlier.may_prepare(tx.user_id)
@@ -111,6 +146,13 @@ fn may_change_seat(user_id: Str, was: Seat, now: Seat) -> Bool {
       and (player.id == user_id or (assistant?.id == user_id and new_assistant is none))
     (_, :invited(_)) | (:declined | :vacated, _) => false
   }
+}
+
+// The throw has to be complete before the change begins, so the last choice can't also release it.
+fn uses_up_ready_throw(earlier: Match, later: Match) -> Bool {
+  earlier.draft.throw() is some(throw)
+    and later.game.reports.last()?.throw == throw
+    and later.draft == Draft()
 }
 
 // Returns the new match's id.

@@ -1,6 +1,9 @@
 // These tests break each rule in `State.rules` on purpose. The routes never do, so nothing else
 // would notice if a rule were weakened or removed.
-import ./matches { Person, assisted, make, prepare, started, straight, with_seats }
+import ./matches {
+  Person, assisted, make, prepare, started, straight, wild, with_draft, with_seats, with_step,
+}
+import ./rolling { Throw }
 
 fn person(name: Str) -> Person { Person { id: name, name } }
 
@@ -92,12 +95,43 @@ test "a new match is unplayed, and seats only its host" {
   expect allowed_for(none, with_seats(begun, invitation().seats)).is_empty()
 }
 
+fn prepared(throw: Throw) -> Match {
+  var contest = assisted()
+  prepare(edit contest, "ann", throw)
+  contest
+}
+
+fn released(throw: Throw) -> Match {
+  var contest = assisted()
+  make(edit contest, throw)
+  contest
+}
+
 test "only the player who's up can change the court or the score" {
-  was = assisted()
-  var now = copy was
-  make(edit now, straight)
+  (was, now) = (prepared(straight), released(straight))
   expect is_allowed("ann", was, now)
   expect not is_allowed(each("ada", "cy", "bo"), was, now)
+}
+
+test "a last choice can't throw by itself" {
+  var was = prepared(straight)
+  was.go_back("ann", was.step)
+  expect allowed_for(was, with_step(released(straight), was.step + 2)).is_empty()
+  expect allowed_for(assisted(), released(straight)).is_empty()
+}
+
+test "a release makes the throw that was prepared, and uses it up" {
+  was = prepared(straight)
+  expect allowed_for(was, released(wild)).is_empty()
+  expect allowed_for(was, with_draft(released(straight), was.draft)).is_empty()
+}
+
+test "the step moves on with the throw, and never back" {
+  was = prepared(straight)
+  now = each(released(straight), prepared(wild))
+  expect allowed_for(was, with_step(now, was.step)).is_empty()
+  expect allowed_for(was, with_step(was, was.step - 1)).is_empty()
+  expect allowed_for(was, with_step(was, was.step + 1)) == ["ann", "ada"]
 }
 
 test "only the player or their assistant can change a prepared throw" {
