@@ -16,7 +16,8 @@
 4. The side lying farther from the jack throws next, and a side with no balls left is always skipped.
 5. My side scores one point for each ball that's closer than the opponent's nearest, and no others.
 6. Only the people in my match can see it or change it.
-7. Nobody else can take my seat, accept for me, remove me or choose my assistant.
+7. Only my assistant and I can see the throw that I'm preparing.
+8. Nobody else can take my seat, accept for me, remove me or choose my assistant.
 
 ## Other rules
 ### Playing
@@ -39,7 +40,8 @@
 ### People
 - Any member can be invited, or named as an assistant, without being asked first. They can leave.
 - A player has one assistant at most, who may be anyone else, even an opponent.
-- Only the player who's up and their assistant see the throw that's being prepared.
+- A match has one count of steps, so a player's next menu tells them how many presses the others
+  have made, though not which.
 - If anyone declines or leaves before play begins, the match is off. After that, the next teammate
   throws for a player who has left, and starts from no choices. A side with no players left forfeits,
   unless the match is already over.

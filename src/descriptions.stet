@@ -14,7 +14,7 @@ pub fn of_match(contest: Match, viewer_id: Str) -> List<Text> {
   sentences.push(
     "End {game.end_number()} of {game.end_count}. The score is red {game.score(:red)}, blue {game.score(:blue)}."
   )
-  if game.reports.last() is some(report) { sentences.push(of_throw(contest, report)) }
+  if game.reports.last() is some(report) { sentences.push(of_throw(contest.seats, report)) }
 
   if game.end.court is some(court) and not game.is_over() {
     return sentences + of_court(court) + [lead(court), balls_left(game.end)]
@@ -112,12 +112,12 @@ fn balls_left(end: End) -> Text {
 }
 
 // These are oldest first.
-pub fn of_recent_throws(contest: Match) -> List<Text> {
-  contest.game.reports.map(report => "End {report.end}: {of_throw(contest, report)}")
+pub fn of_recent_throws(seats: [Seat], game: Game) -> List<Text> {
+  game.reports.map(report => "End {report.end}: {of_throw(seats, report)}")
 }
 
-fn of_throw(contest: Match, report: Report) -> Text {
-  (name, how) = (name_in(contest.seats[report.seat]), words.throw(report.throw))
+fn of_throw(seats: [Seat], report: Report) -> Text {
+  (name, how) = (name_in(seats[report.seat]), words.throw(report.throw))
   match report.outcome {
     :jack_placed => "{name} threw the jack ({how})."
     :jack_missed =>

@@ -184,6 +184,8 @@ pub fn Match.accept(edit self, id: Str) {
       and any seat in old @seats { seat is :invited(guest) and guest.id == id })
   claim if succeeds { @differs_only_in_seats(old self) } else { identical(self, old self) }
 
+  claim succeeds or fails :not_invited
+
   // The guest takes their own seat, and no other seat changes.
   claim if succeeds {
     every at, seat in old @seats {
@@ -209,6 +211,17 @@ pub fn Match.set_assistant(edit self, id: Str, take assistant: Person?) {
     == (assistant?.id != id
       and any seat in old @seats { seat is :taken(player, _) and player.id == id })
   claim if succeeds { @differs_only_in_seats(old self) } else { identical(self, old self) }
+
+  claim if fails {
+    if (old self).seats.any(seat => seat is :taken(player, _) and player.id == id) {
+      fails :own_assistant
+    } else {
+      fails :not_a_player
+    }
+  }
+
+  // Naming an assistant doesn't change whose turn it is, or let the player in on another's.
+  claim @stage() == (old self).stage() and @may_prepare(id) == (old self).may_prepare(id)
 
   // Everyone keeps their seat, and the other players keep their assistants.
   claim if succeeds {

@@ -1,4 +1,6 @@
 // The routes for arranging and playing matches.
+part privacy
+
 import error
 import json { Json }
 import server/http { Created, Reply, Request, Response, SignedIn }
@@ -6,7 +8,7 @@ import server/saved_state { Tx }
 import server/verbs { Verbs }
 import ./games { EndCount }
 import ./matches { Match, Person, Refusal, Role }
-import ./state { database }
+import ./state { database, State }
 import ./visits { Summary, Visit }
 
 pub fn add_routes(edit router: http.Router<Text>) {
@@ -56,7 +58,11 @@ fn list(caller: SignedIn<Text>, request: Request, wanted: Wanted) -> MatchList {
 }
 
 fn visit(caller: SignedIn<Text>, request: Request, id: Str) -> Visit {
-  database.read(request, state => Visit(id, state.match_for(caller, id), caller.id))
+  database.read(request, state => visit_to(state, caller, id))
+}
+
+fn visit_to(state: State, caller: SignedIn<Text>, id: Str) -> Visit {
+  Visit(id, state.match_for(caller, id), caller.id)
 }
 
 fn accept(caller: SignedIn<Text>, request: Request, id: Str) -> Response {
@@ -120,12 +126,21 @@ inline fn act(
   action: fn(edit Match, Tx) fails Refusal,
 ) -> Response {
   database.write(request, caller, (state, tx) => {
-    changed = state.change_match(tx, id, contest => {
-      action(edit contest, tx) catch refusal { fail to_error(refusal) }
-    })
-
-    http.json_of(200, Visit(id, changed, tx.user_id))
+    http.json_of(200, visit_after(edit state, tx, id, action))
   })
+}
+
+inline fn visit_after(
+  edit state: State,
+  tx: Tx,
+  id: Str,
+  action: fn(edit Match, Tx) fails Refusal,
+) -> Visit {
+  changed = state.change_match(tx, id, contest => {
+    action(edit contest, tx) catch refusal { fail to_error(refusal) }
+  })
+
+  Visit(id, changed, tx.user_id)
 }
 
 fn find_person(tx: Tx, name: Str) -> Person {

@@ -162,6 +162,11 @@ pub fn State.add_match(edit self, edit tx: Tx, take contest: Match) -> Text {
   id
 }
 
+// The match that's stored under this id, if this person is in it.
+pub spec fn State.visible_to(self, person_id: Str, id: Str) -> Match? {
+  if @matches.row(id) is some(contest) and contest.includes(person_id) { contest } else { none }
+}
+
 // To an outsider, a match doesn't exist.
 pub fn State.match_for(self, caller: SignedIn<Text>, id: Str) -> Match {
   @find_match(caller.id, id)
@@ -215,6 +220,11 @@ pub fn State.remove_member(edit self, edit tx: Tx, _member_id: Str) -> Bool {
 
 fn State.find_match(self, person_id: Str, id: Str) -> Match {
   claim if succeeds { result.includes(person_id) }
+  claim if @visible_to(person_id, id) is some(contest) {
+    succeeds and result == contest
+  } else {
+    fails
+  }
 
   if @matches.get(id) is some(contest) and contest.includes(person_id) { return contest }
   fail error.not_found()

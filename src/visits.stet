@@ -62,7 +62,7 @@ pub fn Visit.new(id: Str, contest: Match, viewer_id: Str) -> Visit {
     id,
     stage: contest.stage(),
     description: descriptions.of_match(contest, viewer_id),
-    recent_throws: descriptions.of_recent_throws(contest),
+    recent_throws: descriptions.of_recent_throws(contest.seats, contest.game),
     players: players(contest, viewer_id),
     end: contest.game.end_number(),
     ends: contest.game.end_count,

@@ -1,0 +1,108 @@
+// Proves that the replies about a match give away nothing that's hidden from the caller. Nothing
+// calls this code, and `stet prove` proves it.
+part of routes
+
+// Every request that names a match, with its inputs. Add a case for each new route.
+pub type MatchRequest = visit | leave | act(Action)
+
+pub type Action =
+  | accept
+  | set_assistant(Person?)
+  | choose(step: Int, option: Int)
+  | go_back(step: Int)
+  | release(step: Int)
+
+fn perform(edit contest: Match, user_id: Str, action: Action) {
+  match action {
+    :accept => contest.accept(user_id)
+    :set_assistant(person) => contest.set_assistant(user_id, person)
+    :choose(step, option) => contest.choose(user_id, step, option)
+    :go_back(step) => contest.go_back(user_id, step)
+    :release(step) => contest.release(user_id, step)
+  }
+}
+
+type Outcome = visited(Visit) | left | refused(error.Error)
+
+// This makes the same calls as the handlers do.
+fn outcome_of(
+  edit state: State,
+  caller: SignedIn<Text>,
+  tx: Tx,
+  id: Str,
+  request: MatchRequest,
+) -> Outcome {
+  {
+    match request {
+      :visit => Outcome.visited(visit_to(state, caller, id))
+      :leave => {
+        state.leave_match(tx, id)
+        :left
+      }
+      :act(action) => :visited(
+        visit_after(edit state, tx, id, (contest, _) => perform(edit contest, tx.user_id, action))
+      )
+    }
+  } catch refusal {
+    :refused(refusal)
+  }
+}
+
+// An outsider gets the same refusal whatever is stored under that id, even if nothing is.
+pub fn outsiders_learn_nothing(
+  edit one: State,
+  edit another: State,
+  caller: SignedIn<Text>,
+  tx: Tx,
+  id: Str,
+  request: MatchRequest,
+) -> ProofOnly<Bool> fails nothing {
+  proved require tx.user_id == caller.id
+  proved require one.visible_to(caller.id, id) is none and another.visible_to(caller.id, id) is none
+  claim result
+
+  first = outcome_of(edit one, caller, tx, id, request)
+  second = outcome_of(edit another, caller, tx, id, request)
+  proof_only(first is :refused(_) and identical(first, second))
+}
+
+// Two matches that may differ in their choices and their step, where the viewer is neither the
+// player who's up nor their assistant. Nothing is chosen while a match is still inviting.
+pub spec fn differ_only_in_hidden_throw(contest: Match, twin: Match, viewer_id: Str) -> Bool {
+  contest.seats == twin.seats
+    and contest.game == twin.game
+    and contest.stage() != :inviting
+    and not contest.may_prepare(viewer_id)
+}
+
+// Neither a visit nor a list shows the viewer any difference between them.
+pub proof fn a_prepared_throw_is_not_shown(id: Str, contest: Match, twin: Match, viewer_id: Str) {
+  require differ_only_in_hidden_throw(contest, twin, viewer_id)
+
+  claim Summary(id, contest, viewer_id) == Summary(id, twin, viewer_id)
+  claim if Visit(id, contest, viewer_id) returns first
+      and Visit(id, twin, viewer_id) returns second {
+    first == second
+  }
+}
+
+// Nor does trying something. It's refused in the same way in both, or leaves the throw as hidden as
+// it was.
+pub fn a_prepared_throw_cannot_be_probed(
+  edit contest: Match,
+  edit twin: Match,
+  viewer_id: Str,
+  action: Action,
+) -> ProofOnly<Bool> fails nothing {
+  proved require differ_only_in_hidden_throw(contest, twin, viewer_id)
+  claim result
+
+  first = refusal_of(edit contest, viewer_id, action)
+  second = refusal_of(edit twin, viewer_id, action)
+  proof_only(first == second and differ_only_in_hidden_throw(contest, twin, viewer_id))
+}
+
+fn refusal_of(edit contest: Match, user_id: Str, action: Action) -> Refusal? {
+  perform(edit contest, user_id, action) catch refusal { return refusal }
+  none
+}
