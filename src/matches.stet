@@ -111,10 +111,27 @@ pub fn Match.new(host_id: Str, red: [Person], blue: [Person], end_count: EndCoun
 pub type Role = player | invited | assistant
 pub Role is Json
 
+pub spec fn Seat.gives_role(self, id: Str, role: Role) -> Bool {
+  match role {
+    :invited => self is :invited(guest) and guest.id == id
+    :player => self is :taken(player, _) and player.id == id
+    :assistant => self is :taken(_, some(assistant)) and assistant.id == id
+  }
+}
+
 // Everyone who may see the match, by id.
 pub fn Match.roles(self) -> List<(Text, Role)> {
+  // The store's indexes are made from these, so they decide whose lists the match is in.
+  claim every id: Text, role: Role {
+    result.has((id, role)) == any seat in @seats { seat.gives_role(id, role) }
+  }
+
   var roles = List<(Text, Role)>()
-  for seat in @seats {
+  for at, seat in @seats {
+    invariant every id: Text, role: Role {
+      roles.has((id, role)) == any earlier in @seats[..at] { earlier.gives_role(id, role) }
+    }
+
     if seat is :invited(person) { roles.push_unique((person.id, :invited)) }
     if seat is :taken(player, _) { roles.push_unique((player.id, :player)) }
     if seat.assistant() is some(assistant) { roles.push_unique((assistant.id, :assistant)) }

@@ -11,6 +11,14 @@ pub data MatchIndexes { person: store.Index<Text>, role: store.Index<(Text, Text
 
 pub MatchIndexes is store.Indexes<Text, Match> {
   fn add_keys(edit self, _id: Text, contest: Match) {
+    claim every id: Text {
+      @person.has(id) == ((old @person).has(id) or contest.includes(id))
+    }
+
+    claim every id: Text, name: Text {
+      if @role.has((id, name)) { (old @role).has((id, name)) or contest.includes(id) }
+    }
+
     for (person_id, role) in contest.roles() {
       @person.add(person_id)
       @role.add((person_id, role.name))
@@ -180,6 +188,8 @@ pub fn State.matches_for(
   cursor: Str,
   limit: Int,
 ) -> store.Page<(Text, Match)> {
+  claim every item in result.items { @visible_to(caller.id, item.0) == item.1 }
+
   rows = if role is some(wanted) {
     @matches.all_with_key(it => it.role, (caller.id, wanted.name))
   } else {
