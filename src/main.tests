@@ -7,6 +7,7 @@ import server/scenarios {
   Reply, TestClient, anonymous, as_user, becomes_true, day, kill, move_clock, start, stored_rows,
   wait,
 }
+import server/two_worlds
 import ./drafts { options_for }
 import ./matches { straight, wild }
 import ./rolling { Throw }
@@ -270,6 +271,80 @@ test "deleting an account leaves its matches, and takes its name out of them" wi
     expect not bo.get(path).body.contains("ann")
     expect sign_up("ann").get(path).status() == 404
   })
+}
+
+test "an outsider can't tell that a match exists" with scenarios {
+  set_time_limit(5m)
+  two_worlds.run(with_server, worlds => {
+    (ann, bo, eve) = (sign_up("ann"), sign_up("bo"), sign_up("eve"))
+
+    // Eve has a match on each side of the hidden one, so her list has a page that ends beside it.
+    _ = invite(eve, ["eve"], ["ann"])
+    hidden = worlds.secretly(owner: ann, outsiders: [eve, anonymous()], () => {
+      created = ann.post("/matches", sides(["ann"], ["bo"]))
+      expect bo.post("/matches/{created.text_at("id")}/accept", "").status() == 200
+      created
+    })
+
+    press_everything([eve, anonymous()], "/matches/{hidden.text_at("id")}", [0])
+    _ = invite(bo, ["bo"], ["eve"])
+    next = eve.get("/matches?limit=1").text_at("next")
+    worlds.also_get([
+      "/matches?limit=1",
+      "/matches?from={next}",
+      "/matches?role=player",
+      "/matches?role=invited",
+    ])
+  })
+}
+
+test "someone who has left, or been dismissed, can't tell what happens next" with scenarios {
+  set_time_limit(5m)
+  two_worlds.run(with_server, worlds => {
+    (ann, cy, path) = pairs()
+    ada = sign_up("ada")
+    expect name_assistant(ann, path, "ada").status() == 200
+    expect ann.delete("{path}/assistant").status() == 200
+    expect cy.post("{path}/leave", "").status() == 204
+    _ = worlds.secretly(owner: ann, outsiders: [cy, ada], () => make(ann, path, straight))
+    press_everything([cy, ada], path, [0, 8])
+  })
+}
+
+// Starts a match of Ann and Cy against Bo and Di, and returns the red players' clients and its
+// path.
+fn pairs() -> (TestClient, TestClient, Text) {
+  (ann, cy, bo, di) = (sign_up("ann"), sign_up("cy"), sign_up("bo"), sign_up("di"))
+  path = invite(ann, ["ann", "cy"], ["bo", "di"])
+  for guest in [cy, bo, di] { expect guest.post("{path}/accept", "").status() == 200 }
+  (ann, cy, path)
+}
+
+test "a teammate, their assistant and an opponent can't tell that a throw is being prepared"
+    with scenarios {
+  set_time_limit(5m)
+  two_worlds.run(with_server, worlds => {
+    (ann, cy, path) = pairs()
+    onlookers = [cy, sign_up("cal"), log_in("bo")]
+    expect name_assistant(cy, path, "cal").status() == 200
+    _ = worlds.secretly(owner: ann, outsiders: onlookers, () => {
+      _ = prepare(ann, path, straight)
+      ann.get(path)
+    })
+
+    press_everything(onlookers, path, [0, 7])
+  })
+}
+
+// A refusal could tell which step is current, so pass the one in each world.
+fn press_everything(clients: [TestClient], path: Str, steps: [Int]) {
+  for client in clients {
+    for step in steps {
+      _ = client.post("{path}/choose", choice(step, 1))
+      _ = client.post("{path}/back", at_step(step))
+      _ = client.post("{path}/release", at_step(step))
+    }
+  }
 }
 
 // A customer here is a group of people who share a match.

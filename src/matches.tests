@@ -184,6 +184,11 @@ test "a side forfeits once all its players have left, unless the match is alread
 }
 
 // These make changes that no method of Match does, so that the store's rules can be tried on them.
-pub fn with_seats(contest: Match, seats: Seats) -> Match { Match { ..contest, seats } }
+pub fn with_seats(contest: Match, seats: Seats) -> Match {
+  ids = seats.filter_map(seat => seat.person()?.id)
+  if Set.of(ids).size != ids.size { panic("someone has two seats") }
+  Match { ..contest, seats }
+}
+
 pub fn with_draft(contest: Match, draft: Draft) -> Match { Match { ..contest, draft } }
 pub fn with_step(contest: Match, step: Size) -> Match { Match { ..contest, step } }
