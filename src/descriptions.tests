@@ -45,6 +45,7 @@ test "a finished end is still described, until the next jack is in play" {
       "It's your turn to throw the jack for blue, from box 4."
     }
 
+  expect told[1].ends_with("The score is red 1, blue 0.")
   expect told.has("The court is empty.") == (end_count == 2)
   expect told.has("Red scored 1 point in end 1. This is how it finished.")
   expect told.last() == "Red 1 (medium) is 41.3 cm from the jack, in front."
@@ -72,6 +73,21 @@ test "a throw's report names all that it disturbed" {
 
   expect effects(outcome)
     == "It moved the jack, red 1 and red 2. It knocked out blue 1. It went out."
+}
+
+test "a jack that's missed, or knocked out, is reported" {
+  var singles = started("ann", "bo")
+  make(edit singles, wild)
+  for strength in [95, 130] {
+    make(edit singles, Throw { direction: 0, strength, softness: :hard })
+  }
+
+  told = of_recent_throws(singles.seats, singles.game)
+  expect told[0]
+    == "End 1: ann threw the jack (62 degrees left, rolling 13.0 m, medium). It was short or out, so it passed to the other side."
+  expect told[2].starts_with(
+    "End 1: bo threw blue 1 (straight ahead, rolling 13.0 m, hard). It knocked the jack out of play, so that was put back at the cross."
+  )
 }
 
 test "someone who has left is no longer named" {

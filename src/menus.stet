@@ -18,6 +18,23 @@ pub data Menu is Json {
 
 // Returns none unless the viewer may prepare the next throw.
 pub fn for_viewer(contest: Match, viewer_id: Str) -> Menu? {
+  claim (result is not none) == contest.may_prepare(viewer_id)
+
+  // The menu offers just the presses that would be accepted, at the step that they have to quote.
+  claim if result is some(menu) {
+    menu.step == contest.step
+      and menu.can_go_back == (contest.draft.picks.size > 0)
+      and menu.can_release == (contest.is_up(viewer_id) and contest.draft.picks.size == 7)
+      and every option: Int {
+        contest.draft.offers(option) == (1 <= option <= menu.options.size)
+      }
+      and every at, option in menu.options { option.number == at + 1 }
+  }
+
+  // The throw that's read back is the one that a release would roll.
+  claim before words.throw(shown) { contest.draft.throw() == shown }
+  claim if result is some(menu) and menu.can_release { words.throw called }
+
   if not contest.may_prepare(viewer_id) { return none }
   thing = if contest.game.end.court is none { "jack" } else { "ball" }
   outlook = Outlook { box: contest.box_of(try contest.seat_up()), court: contest.game.end.court }

@@ -57,6 +57,7 @@ pub Visit is Json { writes_null = true }
 
 pub fn Visit.new(id: Str, contest: Match, viewer_id: Str) -> Visit {
   claim result.score.is_earned_in(contest) and result.winner == contest.winner()
+  claim result.menu == menus.for_viewer(contest, viewer_id)
 
   Visit {
     id,
@@ -77,6 +78,14 @@ fn score(contest: Match) -> Score {
 }
 
 fn players(contest: Match, viewer_id: Str) -> List<Player> {
+  claim result.size == contest.seats.size
+  claim every at, player in result {
+    seat = contest.seats[at]
+    player.is_up == (contest.seat_up() == at)
+      and player.side == ends.side_at(at)
+      and player.is_you == (seat.person()?.id == viewer_id)
+  }
+
   var listed = List<Player>()
   for at, seat in contest.seats {
     person = seat.person()
