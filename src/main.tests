@@ -251,6 +251,79 @@ test "if an assistant goes back as the player releases, only one of them succeed
   })
 }
 
+test "guests who accept at once, as the host names an assistant, each keep their change"
+    with scenarios {
+  with_server(() => {
+    (ann, guests) = (sign_up("ann"), [sign_up("bo"), sign_up("cy"), sign_up("di")])
+    path = invite(ann, ["ann", "cy"], ["bo", "di"])
+    (named, accepted) = simulate(
+      only: [],
+      () => tasks.all(
+        () => name_assistant(ann, path, "cy").status(),
+        () => tasks.map_index(3, at => guests[at].post("{path}/accept", "").status()),
+      ),
+    )
+
+    visit = ann.get(path)
+    expect named == 200 and accepted == [200, 200, 200]
+    expect visit.text_at("stage") == "playing" and visit.text_at("players.0.assistant") == "cy"
+  })
+}
+
+test "if a player leaves as they release, their teammate doesn't inherit the throw" with scenarios {
+  with_server(() => {
+    (ann, cy, path) = pairs()
+    step = prepare(ann, path, straight)
+    (released, left) = simulate(
+      only: [],
+      () => tasks.all(
+        () => ann.post("{path}/release", at_step(step)).status(),
+        () => ann.post("{path}/leave", "").status(),
+      ),
+    )
+
+    visit = cy.get(path)
+    expect left == 204 and (released, visit.int_at("recent_throws.size")) is (200, 1) | (404, 0)
+    expect visit.json_at("menu.can_go_back") == "false"
+    expect is_refused(cy.post("{path}/release", at_step(step)), 409, "old_step")
+  })
+}
+
+test "an assistant's choice that races their dismissal doesn't bring them back" with scenarios {
+  with_server(() => {
+    (ann, _, path) = singles()
+    ada = sign_up("ada")
+    _ = name_assistant(ann, path, "ada")
+    (chose, dismissed) = simulate(
+      only: [],
+      () => tasks.all(
+        () => ada.post("{path}/choose", choice(0, 3)).status(),
+        () => ann.delete("{path}/assistant").status(),
+      ),
+    )
+
+    expect dismissed == 200 and (chose, ann.get(path).int_at("menu.step")) is (200, 1) | (404, 0)
+    expect ada.get(path).status() == 404
+  })
+}
+
+test "someone who's invited as they delete their account isn't left in the match" with scenarios {
+  with_server(() => {
+    (ann, bo) = (sign_up("ann"), sign_up("bo"))
+    (invited, deleted) = simulate(
+      only: [],
+      () => tasks.all(
+        () => ann.post("/matches", sides(["ann"], ["bo"])).status(),
+        () => bo.delete("/me").status(),
+      ),
+    )
+
+    expect deleted == 204
+      and (invited, ann.get("/matches").int_at("matches.size")) is (201, 1) | (400, 0)
+    expect becomes_true(1m, () => not ann.get("/matches").body.contains(`"bo"`))
+  })
+}
+
 test "a player who leaves forfeits, and the match goes when its last player does" with scenarios {
   with_server(() => {
     (ann, bo, path) = singles()
