@@ -76,23 +76,61 @@ has the finer rules of play.
 
 ## How it's checked
 
-**Proved:**
+### Proved
+The proofs cover calls that return, and take the server library's word for how rows are stored.
+
+**Choosing and releasing**
+- One person is up at a time, and they hold a player's seat on the side whose turn it is. They and
+  their own assistant may choose and go back, and nobody else. Going back exactly undoes a choice.
 - A release succeeds exactly when the player who's up asks for it, at the current step, with every
-  choice made. What's rolled is the throw that was prepared. One person is up at a time, and they
-  hold a player's seat on the side whose turn it is.
-- Any change to the prepared throw or the court moves the step on, and choosing, going back and
-  releasing all need the current step. Going back exactly undoes a choice.
+  choice made. The prepared throw is rolled from their box, among all that's on the court, and the
+  next throw starts from no choices.
+- Any change to the prepared throw or the court moves the step on. Choosing, going back and releasing
+  all need the request to quote the current step, and change nothing if they're refused.
+- The menu has that step, and offers just the presses that would be accepted. The throw that it puts
+  into words is the one that a release would roll. The words themselves are only tested.
+
+**Turns and the score**
 - The side that lies farther away throws next, a side with no balls is skipped, and a throw uses up
-  one of the throwing side's balls.
-- A court is worth one point for each ball that's closer than the opponent's nearest, by distances
-  that are right to the millimetre. Only the side that lies closer scores.
-- No route can change a match for an outsider, change its court or score for anyone but the player
-  who's up, or delete it while another player is in it. These are also checked at every save.
+  one of the throwing side's balls. If the teammate who's due has left, the next one is up. Who is
+  due is only tested.
+- After a throw, each ball lies where the roll left it, and a jack that was knocked out of play is
+  on the cross or in front of it. The roll itself, and where the lines are, are only tested.
+- Each end is scored once, on the court that its last ball left. The `score` in a visit or a list is
+  one point for each ball on those courts that's closer than the opponent's nearest, and the `winner`
+  of a finished match has more. The sentences that repeat them are only tested.
+- Distances are right to the millimetre for balls that don't overlap. That they never do is only
+  tested.
 
-**Checked by the compiler:** the game's code can't read a clock or a random number, so time can't
-affect a throw.
+**Every route, including any that's added later.** These are also checked at every save.
+- An outsider can't change a match, and it isn't deleted while another player is in it.
+- A new match is unplayed, and seats only its host. A seat never passes to someone else. Only its own
+  person can accept it, give it up or name its assistant, though an assistant may step down.
+- Only the player who's up or their assistant can change a prepared throw, or move the step on. The
+  step never goes back.
+- Only the player who's up can change the court or the score, and only by using up a throw that was
+  already complete. So a last choice never throws by itself. That the new court and score are exactly
+  that throw's is proved, but not checked again at the save.
 
-**Only tested:** the rolling and the collisions, that balls never overlap, that each option means
-what its label says, the descriptions and hints, the order of teammates, that an assistant helps only
-their own player, that the score adds up the right courts, that outsiders see nothing, and that
-throws survive crashes and races. The limit on a member's matches is checked at every save.
+**What stays hidden**
+- An outsider who names a match is refused just as if it didn't exist, and a list holds only matches
+  that the caller is in.
+- For anyone but the player who's up and their assistant, the choices make no difference to a visit,
+  to a list's entry, or to how a press is refused. The step in a later menu does tell how many
+  presses were made.
+- These proofs stop at the requests that src/privacy.stet lists, and at a reply's value before it's
+  written as JSON. They trust each handler to pass the real caller, and say nothing of timing. The
+  rest, including a list's pages, is tested by running the server with and without the secret, and
+  comparing its replies on every route.
+
+### Checked by the compiler
+The game's code can't read a clock or a random number, so time can't affect a throw. Only the
+release route can throw.
+
+### Checked as it runs
+The limit on a member's matches is checked at every save.
+
+### Only tested
+Besides what's named above: the collisions, that each option means what its label says, the
+descriptions and hints, which invitations are valid, that a list leaves out none of the caller's
+matches, accounts and their deletion, and that changes survive crashes and races.
