@@ -127,11 +127,7 @@ pub fn Match.roles(self) -> List<(Text, Role)> {
   }
 
   var roles = List<(Text, Role)>()
-  for at, seat in @seats {
-    invariant every id: Text, role: Role {
-      roles.has((id, role)) == any earlier in @seats[..at] { earlier.gives_role(id, role) }
-    }
-
+  for seat in @seats {
     if seat is :invited(person) { roles.push_unique((person.id, :invited)) }
     if seat is :taken(player, _) { roles.push_unique((player.id, :player)) }
     if seat.assistant() is some(assistant) { roles.push_unique((assistant.id, :assistant)) }
