@@ -451,3 +451,18 @@ test "no route lets an outsider see or change a match" with scenarios {
 test "no sequence of requests breaks a rule" (seed: request_search.Seed) with scenarios {
   request_search.run(with_server, seed, set_up_customer)
 }
+
+fn with_key(client: TestClient, key: Str) -> TestClient {
+  client.with_header("idempotency-key", "{key}-0123456789abcdef")
+}
+
+test "a dismissed assistant can't see the match by repeating a choice" with scenarios {
+  with_server(() => {
+    (ann, _, path) = singles()
+    ada = with_key(sign_up("ada"), "choice")
+    expect name_assistant(ann, path, "ada").status() == 200
+    expect ada.post("{path}/choose", choice(0, 3)).status() == 200
+    expect ann.delete("{path}/assistant").status() == 200
+    expect is_refused(ada.post("{path}/choose", choice(0, 3)), 409, "already_done")
+  })
+}
