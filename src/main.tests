@@ -466,3 +466,31 @@ test "a dismissed assistant can't see the match by repeating a choice" with scen
     expect is_refused(ada.post("{path}/choose", choice(0, 3)), 409, "already_done")
   })
 }
+
+// A kept reply would outlast its caller's place in the match, and no quota counts it.
+test "a write that's repeated under its key is done once, and its reply isn't kept" with scenarios {
+  with_server(() => {
+    (ann, bo, path) = singles()
+    (ready, unanswered) = (prepare(ann, path, straight), invite(bo, ["bo"], ["ann"]))
+    writes: List<(Text, Text, Text)> = [
+      ("POST", "/matches", sides(["ann"], ["bo"])),
+      ("POST", "{unanswered}/accept", ""),
+      ("PUT", "{path}/assistant", `{"name":"bo"}`),
+      ("DELETE", "{path}/assistant", ""),
+      ("POST", "{path}/back", at_step(ready)),
+      ("POST", "{path}/choose", choice(ready + 1, 1)),
+      ("POST", "{path}/release", at_step(ready + 2)),
+    ]
+
+    for number, (method, target, body) in writes {
+      client = with_key(ann, "{number}")
+      expect client.call(method, target, body).status() is 200 | 201
+      saved = stored_rows("matches")
+      expect is_refused(client.call(method, target, body), 409, "already_done")
+      expect stored_rows("matches") == saved
+    }
+
+    keys = stored_rows("kit_keys_used")
+    expect keys.size == writes.size and keys.all(key => key.value.size < 300)
+  })
+}
