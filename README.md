@@ -71,8 +71,10 @@ stage is `inviting`, `called_off`, `playing`, `forfeited` or `finished`.
 | `POST /matches/:id/release` | `step` | Throws |
 
 `step` is the one in the menu that you're answering. An old one gets 409 and changes nothing, so a
-press that's sent twice counts once. A refusal has an `error` code and a plain `message`. NOTES.md
-has the finer rules of play.
+press that's sent twice counts once. To retry another write safely, such as an invitation, send an
+`idempotency-key` header. If it was done in the last day, the repeat gets 409 `already_done`, and not
+the first reply. A refusal has an `error` code and a plain `message`. NOTES.md has the finer rules of
+play.
 
 ## How it's checked
 
@@ -121,7 +123,8 @@ The proofs cover calls that return, and take the server library's word for how r
 - These proofs stop at the requests that src/privacy.stet lists, and at a reply's value before it's
   written as JSON. They trust each handler to pass the real caller, and say nothing of timing. The
   rest, including a list's pages, is tested by running the server with and without the secret, and
-  comparing its replies on every route.
+  comparing its replies on every route. A repeated `idempotency-key` is answered before the handler
+  runs, and that it shows nothing of the match is only tested.
 
 ### Checked by the compiler
 The game's code can't read a clock or a random number, so time can't affect a throw. Only the

@@ -36,6 +36,8 @@ fn main() {
 
   http_config = http.Config {
     max_body: 65_536,
+    // A reply that was kept for an idempotency key could be fetched after leaving the match.
+    max_kept_response: 0,
     logged_params: ["id"],  // The log shows each write's :id, so it mustn't be a secret.
   }
 
