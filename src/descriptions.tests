@@ -98,3 +98,12 @@ test "someone who has left is no longer named" {
   expect told[0] == "Blue has won, because red left the match."
   expect told[2] == "A former player threw the jack (straight ahead, rolling 5.0 m, medium)."
 }
+
+test "a side that lies closer isn't given the same distance as the other" {
+  close_call = court_with([1_411], [1_418])
+  expect lead(close_call).starts_with("Red lies closer")
+  expect of_court(close_call)[1..] == [
+    "Red 1 (medium) is 1.411 m from the jack, to the left.",
+    "Blue 1 (medium) is 1.418 m from the jack, to the right.",
+  ]
+}
