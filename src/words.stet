@@ -54,6 +54,16 @@ test length {
   1_059 => "1.05 m"
 }
 
+// A millimetre can decide a turn or a point, so a player has to be able to hear it.
+test "every length on the court reads back as it was measured" {
+  for mm in 0..=12_000 {
+    told = length(mm)
+    (number, unit) = told.cut(' ')
+    scale = if unit == "m" { 1_000.0 } else { 10.0 }
+    expect number.to_float() is some(value) and (value * scale).round() == F64(mm)
+  }
+}
+
 expect place(court.cross) == "5.00 m up the court, in the middle"
 expect place(Spot { x: 2_503_000, y: 4_897_000 }) == "4.90 m up the court, 50 cm left of the middle"
 
