@@ -14,7 +14,10 @@ pub fn throw(it: Throw) -> Text {
 }
 
 pub fn length(mm: Int) -> Text {
-  if mm >= 1_000 { return "{mm / 1_000}.{(mm % 1_000 / 10).zero_pad(2)} m" }
+  if mm >= 1_000 {
+    return "{mm / 1_000}.{(mm % 1_000).zero_pad(3).trim_suffix("0")} m"
+  }
+
   if mm % 10 == 0 { "{mm / 10} cm" } else { "{mm / 10}.{mm % 10} cm" }
 }
 
@@ -51,7 +54,8 @@ test length {
   0     => "0 cm"
   4     => "0.4 cm"
   999   => "99.9 cm"
-  1_059 => "1.05 m"
+  1_000 => "1.00 m"
+  1_059 => "1.059 m"
 }
 
 // A millimetre can decide a turn or a point, so a player has to be able to hear it.
