@@ -69,3 +69,9 @@ test "the last word on a throw is true" (box: ThrowingBox, x: Across, y: Along) 
 test "the last word is true of a jack that's far off and by the side line" {
   check_last_words(1, piece(5_889, 8_702))
 }
+
+test "a line that leaves the court first isn't said to pass the jack" {
+  by_the_line = Outlook { box: 3, court: Court { jack: piece(120, 8_785) } }
+  expect by_the_line.for_line(-17) == "Goes out without reaching the jack."
+  expect by_the_line.for_line(-14) == "Passes 7 cm right of the jack."
+}
