@@ -75,3 +75,36 @@ test "a line that leaves the court first isn't said to pass the jack" {
   expect by_the_line.for_line(-17) == "Goes out without reaching the jack."
   expect by_the_line.for_line(-14) == "Passes 7 cm right of the jack."
 }
+
+// How far a ball can roll this way and still be in play, in millimetres.
+fn longest_roll(box: ThrowingBox, direction: Direction) -> Int {
+  for strength in reverse 6..=rolling.full_strength {
+    throw = Throw { direction, strength, softness: :soft }
+    if rolling.roll([], box, throw).thrown is not none { return strength * 100 }
+  }
+
+  0
+}
+
+test "a line is said to pass the jack just when a ball can get level with it" (
+  box: ThrowingBox,
+  direction: Direction,
+  x: Across,
+  y: Along,
+) {
+  jack = piece(x, y)
+  if not jack.spot.suits_jack() { return }
+  hint = Outlook { box, court: Court { jack } }.for_line(direction) else ""
+  angle = F64(direction).to_radians()
+  level = whole(F64(x - box * 1_000 + 500) * angle.sin() + F64(y + 100) * angle.cos())
+
+  // Strengths begin at 0.6 m, and go up by 10 cm.
+  longest = longest_roll(box, direction)
+  if hint.starts_with("Passes") {
+    expect 600 <= level <= longest + 100
+  } else if hint.starts_with("Goes out") {
+    expect level <= 600 or level >= longest
+  } else {
+    expect hint.starts_with("Meets the jack")
+  }
+}
