@@ -25,7 +25,13 @@ fn Outlook.for_line(self, direction: Direction) -> Text? {
     return "Meets {@name(index)} after {words.rough_length(rolled)}."
   }
 
-  offset = whole(F64(@distance_to(jack)) * (@degrees_to(jack) - F64(direction)).to_radians().sin())
+  // Where the jack lies along this line, and to the side of it.
+  (distance, angle) = (F64(@distance_to(jack)), (@degrees_to(jack) - F64(direction)).to_radians())
+  (along, offset) = (whole(distance * angle.cos()), whole(distance * angle.sin()))
+  gets_level = Strength.of(along / (metre / 10)) is some(strength)
+    and @course(direction, strength) is not :goes_out
+  if not gets_level { return "Goes out without reaching the jack." }
+
   side = if offset < 0 { "right" } else { "left" }
   clearance = offset.abs() - diameter
   if clearance < 10 * millimetre { return "Passes just {side} of the jack." }

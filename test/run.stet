@@ -55,6 +55,7 @@ fn throw(player: web.Client, id: Str) -> Visit {
     wanted = menu.options.first_where(
       option => option.hint.contains("the jack")
         and not option.hint.starts_with("Passes")
+        and not option.hint.starts_with("Goes out")
         and not option.hint.starts_with("Too short")
     )
     number = wanted?.number else menu.options.size / 2 + 1
