@@ -18,6 +18,7 @@
 6. Only the people in my match can see it or change it.
 7. Only my assistant and I can see the throw that I'm preparing.
 8. Nobody else can take my seat, accept for me, remove me or choose my assistant.
+9. Once play has begun, a side that's losing can't call the match off.
 
 ## Other rules
 ### Playing

@@ -108,6 +108,7 @@ The proofs cover calls that return, and take the server library's word for how r
 - An outsider can't change a match, and it isn't deleted while another player is in it.
 - A new match is unplayed, and seats only its host. A seat never passes to someone else. Only its own
   person can accept it, give it up or name its assistant, though an assistant may step down.
+- A match that has begun can't be called off.
 - Only the player who's up or their assistant can change a prepared throw, or move the step on. The
   step never goes back.
 - Only the player who's up can change the court or the score, and only by using up a throw that was

@@ -54,6 +54,15 @@ pub State is saved_state.Stored {
     kept_only_own_seat = tx.keeps_rule("nobody can take or change another's seat", only_own_seat)
     proved require kept_only_own_seat
 
+    // Otherwise a side that's losing, or has lost, could wipe out the result.
+    stays_begun = matches.all_changes(before.matches, (_, was, now) => {
+      (some(earlier), some(later)) = (was, now) else return true
+      earlier.stage() is :inviting | :called_off or later.stage() is not (:inviting | :called_off)
+    })
+
+    kept_stays_begun = tx.keeps_rule("a match that has begun can't be called off", stays_begun)
+    proved require kept_stays_begun
+
     starts_fresh = matches.all_changes(before.matches, (_, was, now) => {
       (none, some(contest)) = (was, now) else return true
       contest.game == Game(contest.game.end_count)

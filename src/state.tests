@@ -56,7 +56,7 @@ fn may_reseat_ann(seat: Seat) -> List<Text> {
 
 test may_reseat_ann {
   :vacated                             => ["ann"]
-  :declined                            => ["ann"]
+  :declined                            => []
   :taken(person("ann"), person("bo"))  => ["ann"]
   :taken(person("ann"), none)          => ["ann", "ada"]
   :taken(person("ada"), none)          => []
@@ -84,6 +84,15 @@ test "seats can't be swapped, added or taken away" {
   (pairs, singles) = (started("ann cy", "bo di"), started("ann", "bo"))
   expect allowed_for(pairs, started("cy ann", "bo di")).is_empty()
   expect allowed_for(pairs, singles).is_empty() and allowed_for(singles, pairs).is_empty()
+}
+
+test "the loser can leave a finished match, but can't call it off" {
+  var lost = started("ann", "bo")
+  for _ in 0..2 { make(edit lost, straight) }
+  for _ in 0..11 { make(edit lost, wild) }
+  expect lost.winner() == :red
+  expect allowed_for(lost, with_seat(lost, 1, :vacated)) == ["bo"]
+  expect allowed_for(lost, with_seat(lost, 1, :declined)).is_empty()
 }
 
 test "a new match is unplayed, and seats only its host" {
