@@ -110,7 +110,7 @@ The proofs cover calls that return, and take the server library's word for how r
   person can accept it, give it up or name its assistant, though an assistant may step down.
 - A match that has begun can't be called off.
 - Only the player who's up or their assistant can change a prepared throw, or move the step on. The
-  step never goes back.
+  step never goes back, and a prepared throw never passes to another player.
 - Only the player who's up can change the court or the score, and only by using up a throw that was
   already complete. So a last choice never throws by itself. That the new court and score are exactly
   that throw's is proved, but not checked again at the save.

@@ -133,6 +133,17 @@ pub State is saved_state.Stored {
     )
     proved require kept_only_own_draft
 
+    // A change of seats alone could show a teammate the choices, and let them release the throw.
+    draft_stays_put = matches.all_changes(before.matches, (_, was, now) => {
+      (some(earlier), some(later)) = (was, now) else return true
+      (some(was_up), some(now_up)) = (earlier.seat_up(), later.seat_up()) else return true
+      now_up == was_up or later.draft == Draft()
+    })
+
+    kept_draft_stays_put =
+      tx.keeps_rule("a prepared throw never passes to another player", draft_stays_put)
+    proved require kept_draft_stays_put
+
     only_the_last_player = matches.all_changes(before.matches, (_, was, now) => {
       (some(earlier), none) = (was, now) else return true
       earlier.seats.all(seat => not seat.is_taken() or seat.person()?.id == tx.user_id)

@@ -151,6 +151,15 @@ test "only the player or their assistant can change a prepared throw" {
   expect not is_allowed(each("cy", "bo"), was, now)
 }
 
+test "a prepared throw never passes to another player" {
+  was = prepared(straight)
+  expect allowed_for(was, with_seat(was, 0, :vacated)).is_empty()
+
+  var left = copy was
+  left.leave("ann")
+  expect allowed_for(was, left) == ["ann"]
+}
+
 test "a match is kept until its last player leaves" {
   expect is_allowed("ann", invitation(), none)
   expect not is_allowed("bo", invitation(), none) and not is_allowed("ann", assisted(), none)
