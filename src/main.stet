@@ -15,7 +15,7 @@ import ./routes
 import ./state { database }
 
 // No other route can throw, and there's no way round the checks in `Match.release`.
-claim never uses matches.Match.release except [routes.release]
+claim never uses matches.Match.release except [routes.add_release_route]
 claim never uses games.Game.play except [matches.Match.release]
 
 fn add_routes(edit router: http.Router<Text>) {

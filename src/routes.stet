@@ -21,6 +21,11 @@ pub fn add_routes(edit router: http.Router<Text>) {
   router.write("DELETE /matches/:id/assistant", dismiss_assistant)
   router.write("POST /matches/:id/choose", choose)
   router.write("POST /matches/:id/back", go_back)
+  add_release_route(edit router)
+}
+
+// src/main.stet lets only this function throw, so add no other route here.
+pub fn add_release_route(edit router: http.Router<Text>) {
   router.write("POST /matches/:id/release", release)
 }
 
