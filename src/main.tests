@@ -73,6 +73,24 @@ test "matches are listed newest first, in pages, and by role" with scenarios {
   })
 }
 
+test "the pages skip no match, even if each page's last one is left before the next is read"
+    with scenarios {
+  with_server(() => {
+    (ann, bo) = (sign_up("ann"), sign_up("bo"))
+    paths = List.filled_by(6, _ => invite(ann, ["ann"], ["bo"]))
+    query = each("limit=2", "limit=2&role=invited")
+    var listed = List<Text>(), cursor = ""
+    for number in 1..=3 {
+      page = bo.get("/matches?{query}&from={cursor}")
+      for at in 0..2 { listed.push("/matches/{page.text_at("matches.{at}.id")}") }
+      expect bo.post("{listed[listed.size - 1]}/leave", "").status() == 204
+      if number < 3 { cursor = page.text_at("next") } else { expect page.json_at("next") == "null" }
+    }
+
+    expect listed == paths.reversed()
+  })
+}
+
 // Starts a match of Ann against Bo, and returns their clients and its path.
 fn singles() -> (TestClient, TestClient, Text) {
   (ann, bo) = (sign_up("ann"), sign_up("bo"))

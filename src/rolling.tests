@@ -40,6 +40,26 @@ test "a head-on collision follows the textbook" {
   expect is_near(landing.thrown, 2500.0, 3900.0 + 3000.0 * ((1.0 - e) / 2.0).powi(2), 15.0)
 }
 
+// The struck ball goes off along the line between the centres, with (1 + e) / 2 of the speed that
+// lay along it. A blow lands up to a tick early, which turns that line by a few degrees at most.
+test "a collision at any angle follows the textbook" {
+  (softness, e) = each((Softness.soft, 0.05), (Softness.medium, 0.45), (Softness.hard, 0.9))
+  for offset in -85..=85 {
+    (sine, cosine) = (F64(offset) / 86.0, (1.0 - (F64(offset) / 86.0).powi(2)).sqrt())
+    contact = 4000.0 - 86.0 * cosine
+    (left, given) = (4900.0 - contact, (1.0 + e) / 2.0 * cosine)
+    landing = roll([piece(2_500 + offset, 4_000, softness)], 3, straight(50, softness))
+
+    pushed = left * given * given
+    (x, y) = (2500.0 + F64(offset) + pushed * sine, 4000.0 + pushed * cosine)
+    expect is_near(landing.others[0], x, y, 25.0)
+
+    (across, along) = (-given * sine, 1.0 - given * cosine)
+    carried = left * across.hypot(along)
+    expect is_near(landing.thrown, 2500.0 + carried * across, contact + carried * along, 25.0)
+  }
+}
+
 test "a glancing blow sends the balls to opposite sides" {
   landing = roll([piece(2_550, 4_000)], 3, straight(60))
   expect landing.others[0] is some(struck) and struck.x > 2_800 * millimetre
