@@ -7,6 +7,18 @@
   threw last, since it didn't get closer.
 - **What if a player never comes back?** Time may not affect a throw, so there's no deadline and no
   way to hurry or replace someone. The others can wait, or leave the match.
+- **Should a player be able to stop assisting, and keep playing?** Today they can't: leaving gives up
+  their seat too, and in singles that forfeits, at one request. Even an opponent can name them as an
+  assistant. They can ignore it, or ask to be dismissed. The alternative is a request of its own.
+- **May others learn how many presses a player took?** A match has one count of steps, so a player's
+  next menu tells them how often the others went back, though not what they chose. The alternative is
+  a count for each seat, which changes the steps that clients see.
+- **Should a stranger be able to invite anyone?** Today one account can put 1,000 matches at the top
+  of someone's list, and each has to be declined by itself. `role=player` hides them. The alternatives
+  are blocking, or invitations only from people whom a member has approved.
+- **Should names be restricted?** A name may have spaces, or letters that look like another name's,
+  and appears in the descriptions as it is. So with a member called "you", everyone hears "Waiting
+  for you to accept." The alternative is a narrower rule for new names.
 
 ## Rules that must always hold
 1. Nobody but me can release my throw: not my assistant, a teammate or an opponent. Nothing else
@@ -35,14 +47,14 @@
   one.
 - Directions are whole degrees, up to 62 either way, and a throw rolls 0.6 m to 13 m in steps of
   10 cm. Any throw, including the jack's, may be soft, medium or hard. That only affects collisions.
+- A hint on a list can be wrong about the barest graze, because strength shifts a ball's line by
+  about a millimetre. The last word before a release is exact.
 - Equal scores after the last end are a draw. There's no tie-break.
 - A visit lists the last 26 throws.
 
 ### People
 - Any member can be invited, or named as an assistant, without being asked first. They can leave.
 - A player has one assistant at most, who may be anyone else, even an opponent.
-- A match has one count of steps, so a player's next menu tells them how many presses the others
-  have made, though not which.
 - If anyone declines or leaves before play begins, the match is off. After that, the next teammate
   throws for a player who has left, and starts from no choices. A side with no players left forfeits,
   unless the match is already over.

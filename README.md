@@ -64,7 +64,7 @@ stage is `inviting`, `called_off`, `playing`, `forfeited` or `finished`.
 | `GET /matches` | | Lists yours, newest first. It takes `role` (`player`, `invited` or `assistant`), `limit`, and a page's `next` as `from` |
 | `GET /matches/:id` | | Visits a match |
 | `POST /matches/:id/accept` | | Accepts an invitation. Play begins when everyone has |
-| `POST /matches/:id/leave` | | Declines, leaves or stops assisting. It can't be undone |
+| `POST /matches/:id/leave` | | Declines, leaves or stops assisting. A player who also assists gives up their seat too. It can't be undone |
 | `PUT /matches/:id/assistant` | `name` | Names your assistant for this match. `DELETE` dismisses them |
 | `POST /matches/:id/choose` | `step`, `option` | Picks an option by its number |
 | `POST /matches/:id/back` | `step` | Takes back the last choice |
@@ -80,6 +80,8 @@ play.
 
 ### Proved
 The proofs cover calls that return, and take the server library's word for how rows are stored.
+The first two groups are about what a match does when it's asked. That each route asks for the right
+thing, and saves the result, is only tested.
 
 **Choosing and releasing**
 - One person is up at a time, and they hold a player's seat on the side whose turn it is. They and
@@ -95,7 +97,7 @@ The proofs cover calls that return, and take the server library's word for how r
 **Turns and the score**
 - The side that lies farther away throws next, a side with no balls is skipped, and a throw uses up
   one of the throwing side's balls. If the teammate who's due has left, the next one is up. Who is
-  due is only tested.
+  due, and which side throws the first ball after the jack, are only tested.
 - After a throw, each ball lies where the roll left it, and a jack that was knocked out of play is
   on the cross or in front of it. The roll itself, and where the lines are, are only tested.
 - Each end is scored once, on the court that its last ball left. The `score` in a visit or a list is
