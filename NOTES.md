@@ -1,24 +1,7 @@
 # Notes
 
 ## Open questions about the spec
-- **Who scores when both sides' nearest balls are equally close?** Official boccia gives each a
-  point. SPEC.md counts only balls that are *closer*, so here neither side scores.
-- **Who throws when neither side lies farther away?** SPEC.md doesn't say. Here it's the side that
-  threw last, since it didn't get closer.
-- **What if a player never comes back?** Time may not affect a throw, so there's no deadline and no
-  way to hurry or replace someone. The others can wait, or leave the match.
-- **Should a player be able to stop assisting, and keep playing?** Today they can't: leaving gives up
-  their seat too, and in singles that forfeits, at one request. Even an opponent can name them as an
-  assistant. They can ignore it, or ask to be dismissed. The alternative is a request of its own.
-- **May others learn how many presses a player took?** A match has one count of steps, so a player's
-  next menu tells them how often the others went back, though not what they chose. The alternative is
-  a count for each seat, which changes the steps that clients see.
-- **Should a stranger be able to invite anyone?** Today one account can put 1,000 matches at the top
-  of someone's list, and each has to be declined by itself. `role=player` hides them. The alternatives
-  are blocking, or invitations only from people whom a member has approved.
-- **Should names be restricted?** A name may have spaces, or letters that look like another name's,
-  and appears in the descriptions as it is. So with a member called "you", everyone hears "Waiting
-  for you to accept." The alternative is a narrower rule for new names.
+None.
 
 ## Rules that must always hold
 1. Nobody but me can release my throw: not my assistant, a teammate or an opponent. Nothing else
@@ -31,6 +14,10 @@
 7. Only my assistant and I can see the throw that I'm preparing.
 8. Nobody else can take my seat, accept for me, remove me or choose my assistant.
 9. Once play has begun, a side that's losing can't call the match off.
+10. Stopping assisting never costs me my seat, and changes nobody's throw, turn or score.
+11. Once I've stopped assisting a player, I can't see or change the throw that they're preparing,
+    unless they name me again.
+12. Nobody who could log in before is locked out by their name.
 
 ## Other rules
 ### Playing
@@ -43,6 +30,11 @@
 - A ball is out once it touches a side line or the back line, or if it stops behind the throwing
   line. A side with no ball in play lies farther away than one that has any.
 - Distances are between the balls' surfaces, rounded down to a millimetre. Equal readings are a tie.
+- If the sides' nearest balls are equally close, neither side scores.
+- If neither side lies farther away, the side that threw last throws again.
+- There's no deadline for a player who stays away. The others can wait, or leave the match.
+- A match has one count of steps, so a player's next menu tells them how many presses the others
+  made, though not what they chose.
 - Teammates share their side's balls in a fixed rotation, so a quick one can't throw ahead of a slow
   one.
 - Directions are whole degrees, up to 62 either way, and a throw rolls 0.6 m to 13 m in steps of
@@ -53,8 +45,10 @@
 - A visit lists the last 26 throws.
 
 ### People
-- Any member can be invited, or named as an assistant, without being asked first. They can leave.
+- Any member may invite any other, or name them as an assistant, without asking first.
 - A player has one assistant at most, who may be anyone else, even an opponent.
+- An assistant can stop at any stage, and may be named again later. They keep their own assistant,
+  and someone who only assisted becomes an outsider.
 - If anyone declines or leaves before play begins, the match is off. After that, the next teammate
   throws for a player who has left, and starts from no choices. A side with no players left forfeits,
   unless the match is already over.
