@@ -71,6 +71,7 @@ pub table Refusal | status: u16 | message: Literal {
   not_ready       | 409         | "The throw isn't ready. Finish choosing first."
   not_a_player    | 403         | "Only a player who has accepted can choose an assistant."
   own_assistant   | 400         | "Your assistant has to be someone else."
+  not_assisting   | 409         | "You aren't assisting anyone in this match."
   only_the_player | 403         | "An assistant can prepare a throw, but only the player can release it."
 }
 
@@ -257,6 +258,39 @@ pub fn Match.set_assistant(edit self, id: Str, take assistant: Person?) {
   }
 
   fail Refusal.not_a_player
+}
+
+// Steps down as the assistant of every player whom this person assists.
+pub fn Match.stop_assisting(edit self, id: Str) {
+  claim succeeds == any seat in old @seats { seat.gives_role(id, :assistant) }
+  claim if succeeds { @differs_only_in_seats(old self) } else { identical(self, old self) }
+
+  claim succeeds or fails :not_assisting
+
+  // The players whom they assisted are left with no assistant, and no other seat changes.
+  claim every at, seat in old @seats {
+    @seats[at] == match seat {
+      :taken(player, some(assistant)) if assistant.id == id => Seat.taken(player, none)
+      else => seat
+    }
+  }
+
+  // It costs nobody their seat, their turn or the match.
+  claim every at, seat in old @seats { @seats[at].person() == seat.person() }
+  claim @stage() == (old self).stage()
+    and @seat_up() == (old self).seat_up()
+    and @winner() == (old self).winner()
+
+  // The only throw that's still open to them is their own, and without a seat they're an outsider.
+  claim @may_prepare(id) == (old self).is_up(id)
+  claim @includes(id) == any seat in old @seats { seat.person()?.id == id }
+
+  if not @seats.any(seat => seat.assistant()?.id == id) { fail Refusal.not_assisting }
+  for edit seat in @seats {
+    if seat is :taken(player, some(assistant)) and assistant.id == id {
+      seat = :taken(player, none)
+    }
+  }
 }
 
 // Takes someone out of the match, whether they play, assist or are only invited.

@@ -135,6 +135,45 @@ test "an assistant helps only their own player, and only until they're dismissed
   expect not pairs.includes("ada")
 }
 
+test "an assistant stops for all their players at once, and keeps their own assistant" {
+  var pairs = assisted()
+  pairs.set_assistant("bo", Person { id: "ada", name: "ada" })
+  pairs.set_assistant("cy", Person { id: "bo", name: "bo" })
+  pairs.set_assistant("di", Person { id: "bo", name: "bo" })
+  pairs.stop_assisting("bo")
+  expect pairs.seats.map(seat => seat.assistant()?.name else "") == ["ada", "ada", "", ""]
+  expect pairs.stop_assisting(each("bo", "ann", "eve")) fails :not_assisting
+}
+
+// A match of Ann and Cy against Bo and Di. If it's forfeited, it's blue that has left.
+fn pairs_at(stage: Stage) -> Match {
+  var pairs = Match("ann", people("ann cy"), people("bo di"), 1)
+  if stage == :called_off { pairs.leave("di") }
+  if stage is :inviting | :called_off { return pairs }
+
+  for guest in ["bo", "cy", "di"] { pairs.accept(guest) }
+  for _ in 0..2 { make(edit pairs, straight) }
+  prepare(edit pairs, name_up(pairs), straight)
+  if stage == :playing { return pairs }
+
+  pairs.release(name_up(pairs), pairs.step)
+  if stage == :forfeited {
+    for name in ["bo", "di"] { pairs.leave(name) }
+  }
+
+  while pairs.stage() == :playing { make(edit pairs, wild) }
+  pairs
+}
+
+test "at any stage, an assistant who stops leaves the match as it was before they were named" {
+  (stage, name) = (each(Stage.all), each("cy", "bo", "ada"))
+  before = pairs_at(stage)
+  var pairs = copy before
+  pairs.set_assistant("ann", Person { id: name, name })
+  pairs.stop_assisting(name)
+  expect pairs == before and pairs.stage() == stage
+}
+
 test "a match is called off if anyone leaves before it begins" {
   var pairs = Match("ann", people("ann cy"), people("bo di"), 1)
   pairs.accept("cy")
