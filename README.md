@@ -64,8 +64,9 @@ stage is `inviting`, `called_off`, `playing`, `forfeited` or `finished`.
 | `GET /matches` | | Lists yours, newest first. It takes `role` (`player`, `invited` or `assistant`), `limit`, and a page's `next` as `from` |
 | `GET /matches/:id` | | Visits a match |
 | `POST /matches/:id/accept` | | Accepts an invitation. Play begins when everyone has |
-| `POST /matches/:id/leave` | | Declines, leaves or stops assisting. A player who also assists gives up their seat too. It can't be undone |
+| `POST /matches/:id/leave` | | Declines or leaves. You give up your seat and stop assisting. It can't be undone |
 | `PUT /matches/:id/assistant` | `name` | Names your assistant for this match. `DELETE` dismisses them |
+| `POST /matches/:id/stop-assisting` | | Stops assisting everyone whom you assist in this match, and replies 204. You keep your own seat or invitation. If you assist nobody, it's 409 `not_assisting` |
 | `POST /matches/:id/choose` | `step`, `option` | Picks an option by its number |
 | `POST /matches/:id/back` | `step` | Takes back the last choice |
 | `POST /matches/:id/release` | `step` | Throws |

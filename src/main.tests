@@ -250,6 +250,68 @@ test "someone who both plays and assists has the match listed once" with scenari
   })
 }
 
+fn stop_assisting(client: TestClient, path: Str) -> Reply {
+  client.post("{path}/stop-assisting", "")
+}
+
+test "a player who stops assisting their opponent plays on, and can be named again" with scenarios {
+  with_server(() => {
+    (ann, bo, path) = singles()
+    expect name_assistant(ann, path, "bo").status() == 200
+    for step in 0..3 {
+      expect bo.post("{path}/choose", choice(step, 3)).status() == 200
+    }
+
+    expect stop_assisting(bo, path).status() == 204
+
+    (hers, his) = (ann.get(path), bo.get(path))
+    expect his.text_at("stage") == "playing" and his.json_at("menu") == "null"
+    expect his.json_at("players.1.is_you") == "true" and his.text_at("players.1.side") == "blue"
+    expect is_refused(bo.post("{path}/choose", choice(3, 1)), 403, "not_your_turn")
+    expect hers.json_at("players.0.assistant") == "null" and hers.int_at("menu.step") == 3
+    expect hers.text_at("menu.question") == "It goes straight ahead. How far should the jack roll?"
+    expect bo.get("/matches?role=player").int_at("matches.size") == 1
+    expect bo.get("/matches?role=assistant").int_at("matches.size") == 0
+
+    expect is_refused(stop_assisting(bo, path), 409, "not_assisting")
+    expect ann.get(path).body == hers.body and bo.get(path).body == his.body
+
+    expect name_assistant(ann, path, "bo").status() == 200
+    expect bo.post("{path}/choose", choice(3, 1)).status() == 200
+  })
+}
+
+test "someone with no seat who stops assisting is an outsider" with scenarios {
+  with_server(() => {
+    (ann, cy, path) = pairs()
+    ada = sign_up("ada")
+    for player in [ann, cy] { expect name_assistant(player, path, "ada").status() == 200 }
+    expect stop_assisting(ada, path).status() == 204
+    if each(false, true) {
+      kill()
+      start([])
+    }
+
+    for seat in [0, 2] {
+      expect ann.get(path).json_at("players.{seat}.assistant") == "null"
+    }
+
+    expect ada.get(path).status() == 404 and stop_assisting(ada, path).status() == 404
+    expect ada.get("/matches").int_at("matches.size") == 0
+  })
+}
+
+test "a guest who stops assisting can still accept" with scenarios {
+  with_server(() => {
+    (ann, bo) = (sign_up("ann"), sign_up("bo"))
+    path = invite(ann, ["ann"], ["bo"])
+    expect name_assistant(ann, path, "bo").status() == 200
+    expect stop_assisting(bo, path).status() == 204
+    expect bo.get(path).text_at("stage") == "inviting"
+    expect bo.post("{path}/accept", "").text_at("stage") == "playing"
+  })
+}
+
 test "if an assistant goes back as the player releases, only one of them succeeds" with scenarios {
   with_server(() => {
     (ann, _, path) = singles()
@@ -377,7 +439,9 @@ test "an outsider can't tell that a match exists" with scenarios {
       created
     })
 
-    press_everything([eve, anonymous()], "/matches/{hidden.text_at("id")}", [0])
+    path = "/matches/{hidden.text_at("id")}"
+    press_everything([eve, anonymous()], path, [0])
+    for outsider in [eve, anonymous()] { _ = stop_assisting(outsider, path) }
     _ = invite(bo, ["bo"], ["eve"])
     next = eve.get("/matches?limit=1").text_at("next")
     worlds.also_get([
@@ -443,6 +507,10 @@ fn set_up_customer(name: Str) -> Customer {
   (host, spare, rival) = (sign_up(name), log_in(name), sign_up("{name}-rival"))
   path = invite(host, [name], ["{name}-rival"])
   expect rival.post("{path}/accept", "").status() == 200
+
+  // The access test has to see a request to stop assisting that works.
+  expect name_assistant(host, path, "{name}-rival").status() == 200
+  expect stop_assisting(rival, path).status() == 204
 
   helper = sign_up("{name}-helper")
   expect name_assistant(host, path, "{name}-helper").status() == 200

@@ -8,6 +8,7 @@ pub type MatchRequest = visit | leave | act(Action)
 pub type Action =
   | accept
   | set_assistant(Person?)
+  | stop_assisting
   | choose(step: Int, option: Int)
   | go_back(step: Int)
   | release(step: Int)
@@ -16,13 +17,14 @@ fn perform(edit contest: Match, user_id: Str, action: Action) {
   match action {
     :accept => contest.accept(user_id)
     :set_assistant(person) => contest.set_assistant(user_id, person)
+    :stop_assisting => contest.stop_assisting(user_id)
     :choose(step, option) => contest.choose(user_id, step, option)
     :go_back(step) => contest.go_back(user_id, step)
     :release(step) => contest.release(user_id, step)
   }
 }
 
-type Outcome = visited(Visit) | left | refused(error.Error)
+type Outcome = visited(Visit) | no_content | refused(error.Error)
 
 // This makes the same calls as the handlers do.
 fn outcome_of(
@@ -37,7 +39,11 @@ fn outcome_of(
       :visit => Outcome.visited(visit_to(state, caller, id))
       :leave => {
         state.leave_match(tx, id)
-        :left
+        :no_content
+      }
+      :act(:stop_assisting) => {
+        step_down(edit state, tx, id)
+        :no_content
       }
       :act(action) => :visited(
         visit_after(edit state, tx, id, (contest, _) => perform(edit contest, tx.user_id, action))

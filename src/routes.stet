@@ -19,6 +19,7 @@ pub fn add_routes(edit router: http.Router<Text>) {
   router.write("POST /matches/:id/accept", accept)
   router.write("PUT /matches/:id/assistant", name_assistant)
   router.write("DELETE /matches/:id/assistant", dismiss_assistant)
+  router.write("POST /matches/:id/stop-assisting", stop_assisting)
   router.write("POST /matches/:id/choose", choose)
   router.write("POST /matches/:id/back", go_back)
   add_release_route(edit router)
@@ -99,6 +100,20 @@ fn name_assistant(
 
 fn dismiss_assistant(caller: SignedIn<Text>, request: Request, id: Str) -> Response {
   act(caller, request, id, (contest, tx) => contest.set_assistant(tx.user_id, none))
+}
+
+// The reply has no visit, since the caller may now be an outsider.
+fn stop_assisting(caller: SignedIn<Text>, request: Request, id: Str) -> Response {
+  database.write(request, caller, (state, tx) => {
+    step_down(edit state, tx, id)
+    http.empty(204)
+  })
+}
+
+fn step_down(edit state: State, tx: Tx, id: Str) {
+  _ = state.change_match(tx, id, contest => {
+    contest.stop_assisting(tx.user_id) catch refusal { fail to_error(refusal) }
+  })
 }
 
 data Choice is Json { step: Int, option: Int }
