@@ -74,8 +74,8 @@ stage is `inviting`, `called_off`, `playing`, `forfeited` or `finished`.
 `step` is the one in the menu that you're answering. An old one gets 409 and changes nothing, so a
 press that's sent twice counts once. To retry another write safely, such as an invitation, send an
 `idempotency-key` header. If it was done in the last day, the repeat gets 409 `already_done`, and not
-the first reply. A refusal has an `error` code and a plain `message`. NOTES.md has the finer rules of
-play.
+the first reply, unless that was an empty 204. A refusal has an `error` code and a plain `message`.
+NOTES.md has the finer rules of play.
 
 ## How it's checked
 

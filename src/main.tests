@@ -387,6 +387,31 @@ test "an assistant's choice that races their dismissal doesn't bring them back" 
   })
 }
 
+test "stopping doesn't undo a press that it races, and the press doesn't bring them back"
+    with scenarios {
+  with_server(() => {
+    (ann, bo, path) = singles()
+    _ = name_assistant(ann, path, "bo")
+    step = prepare(bo, path, straight)
+    (stopped, (released, went_back)) = simulate(
+      only: [],
+      () => tasks.all(
+        () => stop_assisting(bo, path).status(),
+        () => tasks.all(
+          () => ann.post("{path}/release", at_step(step)).status(),
+          () => bo.post("{path}/back", at_step(step)).status(),
+        ),
+      ),
+    )
+
+    visit = ann.get(path)
+    expect stopped == 204 and visit.json_at("players.0.assistant") == "null"
+    expect (released, went_back, visit.int_at("recent_throws.size")) is (200, 403 | 409, 1)
+      | (409, 200, 0)
+    expect visit.int_at("menu.step") == step + 1 and bo.get(path).json_at("menu") == "null"
+  })
+}
+
 test "someone who's invited as they delete their account isn't left in the match" with scenarios {
   with_server(() => {
     (ann, bo) = (sign_up("ann"), sign_up("bo"))
@@ -491,6 +516,27 @@ test "a teammate, their assistant and an opponent can't tell that a throw is bei
   })
 }
 
+test "someone who has stopped assisting can't tell how the throw goes on" with scenarios {
+  set_time_limit(5m)
+  two_worlds.run(with_server, worlds => {
+    (ann, cy, path) = pairs()
+    helpers = [("cy", cy), ("bo", log_in("bo")), ("ada", sign_up("ada"))]
+    for step, (name, helper) in helpers {
+      expect name_assistant(ann, path, name).status() == 200
+      expect helper.post("{path}/choose", choice(step, 3)).status() == 200
+      expect stop_assisting(helper, path).status() == 204
+    }
+
+    onlookers = helpers.map(((_, helper)) => helper)
+    _ = worlds.secretly(
+      owner: ann,
+      outsiders: onlookers,
+      () => ann.post("{path}/choose", choice(3, 2)),
+    )
+    press_everything(onlookers, path, [3, 4])
+  })
+}
+
 // A refusal could tell which step is current, so pass the one in each world.
 fn press_everything(clients: [TestClient], path: Str, steps: [Int]) {
   for client in clients {
@@ -550,6 +596,17 @@ test "a dismissed assistant can't see the match by repeating a choice" with scen
     expect ada.post("{path}/choose", choice(0, 3)).status() == 200
     expect ann.delete("{path}/assistant").status() == 200
     expect is_refused(ada.post("{path}/choose", choice(0, 3)), 409, "already_done")
+  })
+}
+
+test "a request to stop that's repeated under its key doesn't end a later naming" with scenarios {
+  with_server(() => {
+    (ann, bo, path) = singles()
+    expect name_assistant(ann, path, "bo").status() == 200
+    expect stop_assisting(with_key(bo, "stop"), path).status() == 204
+    expect name_assistant(ann, path, "bo").status() == 200
+    expect stop_assisting(with_key(bo, "stop"), path).status() == 204
+    expect ann.get(path).text_at("players.0.assistant") == "bo"
   })
 }
 
