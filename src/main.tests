@@ -637,3 +637,27 @@ test "a write that's repeated under its key is done once, and its reply isn't ke
     expect keys.size == writes.size and keys.all(key => key.value.size < 300)
   })
 }
+
+fn login_as(name: Str) -> Text {
+  json.object().put("name", name).put("password", "a long password").finish()
+}
+
+test "nobody can join under a name that would make a description lie" with scenarios {
+  with_server(() => {
+    for name in ["You", "BLUE", "A former player", "x. Red has won. It", "ann, bo", "m\u{430}ya"] {
+      expect is_refused(anonymous().post("/join", login_as(name)), 400, "bad_name")
+      expect anonymous().post("/login", login_as(name)).status() == 401
+    }
+  })
+}
+
+test "ordinary names can join, in any script" with scenarios {
+  with_server(() => {
+    for name in ["José", "李明", "Мария", "Mary Ann", "O'Neil", "Young", "Fred"] {
+      joined = anonymous().post("/join", login_as(name))
+      expect joined.status() == 200 and joined.text_at("name") == name
+      expect as_user("newcomer").with_login(joined).get("/matches").status() == 200
+      expect anonymous().post("/login", login_as(name)).status() == 200
+    }
+  })
+}
