@@ -2,6 +2,7 @@
 import json
 import tasks
 import server/access_test { Customer }
+import server/account
 import server/request_search
 import server/scenarios {
   Reply, TestClient, anonymous, as_user, becomes_true, day, kill, move_clock, start, stored_rows,
@@ -660,4 +661,67 @@ test "ordinary names can join, in any script" with scenarios {
       expect anonymous().post("/login", login_as(name)).status() == 200
     }
   })
+}
+
+type Position = Int where 0 <= it < 52
+type GreekOrCyrillic = u32 where 0x370 <= it <= 0x52F
+
+type NamePart =
+  | latin(Position)
+  | greek_or_cyrillic(GreekOrCyrillic)
+  | mark(Position)
+  | other(Position)
+
+fn NamePart.spelling(self) -> Text {
+  pick = match self {
+    :greek_or_cyrillic(code) => return "{Char.of(code) else panic("it's a character")}"
+    :latin(at) => ("abcdefghijklmnopqrstuvwxyzABCDEFGHIJKLMNOPQRSTUVWXYZ", at)
+    :mark(at) => (".,:;!?", at)
+    :other(at) => ("é李7'-@[`\{\u{36F}\u{531}", at)
+  }
+
+  chars = pick.0.char_list()
+  "{chars[pick.1 % chars.size]}"
+}
+
+// Joins under this name, and returns false if it's refused. Once it's in, the name mustn't add a
+// pause to what an opponent hears, or make them think that it's they who are awaited.
+fn can_join(name: Str) -> Bool {
+  joined = anonymous().post("/join", login_as(name))
+  if is_refused(joined, 400, "bad_name") {
+    expect stored_rows("kit_people").is_empty()
+    return false
+  }
+
+  (host, guest) = (sign_up("the-host"), as_user("guest").with_login(joined))
+  path = invite(host, ["the-host"], [name])
+  heard = host.get(path).text_at("description.0")
+  expect heard.char_list().filter(char => char is '.' | ',' | ':' | ';' | '!' | '?') == ['.']
+  expect heard.lower_ascii() != guest.get(path).text_at("description.0").lower_ascii()
+  true
+}
+
+// No word that the descriptions use in place of a name has two characters, or five.
+test "a name can join unless it has a mark or mixes alphabets" (
+  drawn: [NamePart; 5],
+  is_short: Bool,
+) with scenarios {
+  parts = drawn.first_items(if is_short { 2 } else { 5 })
+  name = parts.map(part => part.spelling()).join("")
+  is_mixed =
+    parts.any(part => part is :latin(_)) and parts.any(part => part is :greek_or_cyrillic(_))
+  is_clear =
+    account.is_visible_name(name) and not is_mixed and not parts.any(part => part is :mark(_))
+  with_server(() => { expect can_join(name) == is_clear })
+}
+
+test "a word that the descriptions use in place of a name can only be part of one" (
+  capitals: [Bool; 15],
+) with scenarios {
+  var word = ""
+  for at, letter in each("you", "your", "red", "blue", "a former player").bytes {
+    word.push(if capitals[at] { letter.upper_ascii() } else { letter })
+  }
+
+  with_server(() => { expect not can_join(word) and can_join("{word} 2") })
 }
