@@ -77,6 +77,17 @@ press that's sent twice counts once. To retry another write safely, such as an i
 the first reply, unless that was an empty 204. A refusal has an `error` code and a plain `message`.
 NOTES.md has the finer rules of play.
 
+### Names
+The descriptions repeat a name as it is, so joining refuses one that:
+- is "you", "your", "red", "blue" or "a former player", in any mix of capitals;
+- has any of these six marks: `.` `,` `:` `;` `!` `?`
+- or has both a letter from A to Z, in either case, and a Greek or Cyrillic character (U+0370 to
+  U+052F).
+
+The reply is 400 `bad_name`, with a message that says what to change. These rules won't stop every
+look-alike: "rnaya" can still join beside "maya", and so can a name that's all Cyrillic. A member who
+joined before these rules keeps their name, and the descriptions still repeat it.
+
 ## How it's checked
 
 ### Proved

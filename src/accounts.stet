@@ -1,8 +1,10 @@
 // Signing up, logging in and out, and deleting an account.
+import error
 import server/account
 import server/http { Anyone, NoLimit, Request, Response, SignedIn }
 import server/members
 import server/verbs { Verbs }
+import ./names
 import ./state { database, State }
 
 pub fn add_routes(edit router: http.Router<Text>) {
@@ -23,7 +25,17 @@ pub fn add_routes(edit router: http.Router<Text>) {
 
 // server/members limits these two itself.
 fn join(_: Anyone<NoLimit>, request: Request) -> Response {
-  members.sign_up_by_name(request, database)
+  login = members.login_in(request, "name")
+  if names.fault_in(login.name) is some(fault) {
+    fail error.new(400, "{fault.message}", code: "bad_name")
+  }
+
+  members.sign_up_and_log_in(
+    request,
+    login,
+    database,
+    (_, member) => member.to_member().to_response(),
+  )
 }
 
 fn log_in(_: Anyone<NoLimit>, request: Request) -> Response {

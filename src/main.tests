@@ -9,6 +9,7 @@ import server/scenarios {
   wait,
 }
 import server/two_worlds
+import server/verbs { Verbs }
 import ./drafts { options_for }
 import ./matches { straight, wild }
 import ./rolling { Throw }
@@ -660,6 +661,50 @@ test "ordinary names can join, in any script" with scenarios {
       expect as_user("newcomer").with_login(joined).get("/matches").status() == 200
       expect anonymous().post("/login", login_as(name)).status() == 200
     }
+  })
+}
+
+fn either_build() -> u8 {
+  if Env.get("ANY_NAME") != "yes" { return main() }
+  sign_up_any_name() catch failure { panic("{failure}") }
+  0
+}
+
+// Stands in for a build that had no rules for names.
+fn sign_up_any_name() {
+  with saved_state.Store = database.open() {
+    http.serve(
+      "127.0.0.1",
+      scenarios.port,
+      http.Config {},
+      sign_in,
+      http.coded_errors,
+      router => router.with(members.slow, group => {
+        group.write("POST /join", (_: http.Anyone<http.NoLimit>, request: http.Request) => {
+          members.sign_up_by_name(request, database)
+        })
+      }),
+      store: database.upkeep(),
+    )
+  }
+}
+
+test "a member who already has a name that's now refused can log in, play and assist"
+    with scenarios {
+  name = each("j.smith", "You", "m\u{430}ya")
+  scenarios.run(either_build, settings: ["ANY_NAME=yes"], () => {
+    expect anonymous().post("/join", login_as(name)).status() == 200
+    kill()
+    start(["ANY_NAME=no"])
+    expect is_refused(anonymous().post("/join", login_as(name)), 400, "bad_name")
+
+    member = as_user("member").with_login(anonymous().post("/login", login_as(name)))
+    ann = sign_up("ann")
+    path = invite(ann, ["ann"], [name])
+    expect member.post("{path}/accept", "").text_at("players.1.name") == name
+    expect name_assistant(ann, path, name).status() == 200
+    expect ann.post("{path}/release", at_step(prepare(member, path, wild))).status() == 200
+    expect make(member, path, straight).int_at("recent_throws.size") == 2
   })
 }
 
