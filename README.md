@@ -71,11 +71,18 @@ stage is `inviting`, `called_off`, `playing`, `forfeited` or `finished`.
 | `POST /matches/:id/back` | `step` | Takes back the last choice |
 | `POST /matches/:id/release` | `step` | Throws |
 
-`step` is the one in the menu that you're answering. An old one gets 409 and changes nothing, so a
-press that's sent twice counts once. To retry another write safely, such as an invitation, send an
-`idempotency-key` header. If it was done in the last day, the repeat gets 409 `already_done`, and not
-the first reply, unless that was an empty 204. A refusal has an `error` code and a plain `message`.
-NOTES.md has the finer rules of play.
+`step` is the one in the menu that you're answering. An old one is refused and changes nothing, so a
+press that's sent twice counts once. While it's still your throw, the refusal is 409 `old_step`. Once
+the turn has passed or the match is over, it's 403 `not_your_turn` whatever step you send, so that
+someone who's waiting can't find the current one.
+
+After either refusal, visit the match again, since the first press may have counted. `recent_throws`
+shows whether a throw was made. If the visit has a `menu`, show it and let the player answer that,
+and otherwise it isn't their turn. Never send the same press again with a newer step.
+
+To retry another write safely, such as an invitation, send an `idempotency-key` header. If it was
+done in the last day, the repeat gets 409 `already_done`, and not the first reply, unless that was an
+empty 204. A refusal has an `error` code and a plain `message`. NOTES.md has the finer rules of play.
 
 ### Names
 The descriptions repeat a name as it is, so joining refuses one that:

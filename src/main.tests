@@ -205,6 +205,20 @@ test "when a press is sent several times at once, it counts once" with scenarios
   })
 }
 
+test "a release that's sent again is an old step, or else no longer the player's turn"
+    with scenarios {
+  with_server(() => {
+    (ann, _, path) = singles()
+    _ = make(ann, path, straight)
+    expect is_refused(ann.post("{path}/release", at_step(7)), 409, "old_step")
+
+    expect prepare(ann, path, Throw { ..straight, strength: 48 }) == 15
+    thrown = ann.post("{path}/release", at_step(15))
+    expect is_refused(ann.post("{path}/release", at_step(15)), 403, "not_your_turn")
+    expect ann.get(path).body == thrown.body and thrown.contains("Red has 5 balls left")
+  })
+}
+
 test "whatever fails, an acknowledged throw is kept, and a retry doesn't throw again"
     with scenarios {
   with_server(() => {
