@@ -136,6 +136,10 @@ thing, and saves the result, is only tested.
   already complete. So a last choice never throws by itself. That the new court and score are exactly
   that throw's is proved, but not checked again at the save.
 
+**Joining**
+- No route signs someone up with a password unless their name has passed the check on names. Which
+  names it refuses, and that older members can still log in, are only tested.
+
 **What stays hidden**
 - An outsider who names a match is refused just as if it didn't exist, and a list holds only matches
   that the caller is in.

@@ -3,6 +3,7 @@
 import cores
 import settings
 import system
+import server/account
 import server/auth
 import server/config
 import server/http
@@ -11,12 +12,17 @@ import server/saved_state
 import ./accounts
 import ./games
 import ./matches
+import ./names
 import ./routes
 import ./state { database }
 
 // No other route can throw, and there's no way round the checks in `Match.release`.
 claim never uses matches.Match.release except [routes.add_release_route]
 claim never uses games.Game.play except [matches.Match.release]
+
+// No route can sign someone up with a password unless their name has passed the rules.
+claim before members.sign_up_and_log_in(_, login, _, _) { names.fault_in(login.name) is none }
+claim never uses account.sign_up_with_rules except [members.sign_up_and_log_in]
 
 fn add_routes(edit router: http.Router<Text>) {
   accounts.add_routes(edit router)
