@@ -99,7 +99,7 @@ joined before these rules keeps their name, and the descriptions still repeat it
 
 ### Proved
 The proofs cover calls that return, and take the server library's word for how rows are stored.
-The first two groups are about what a match does when it's asked. That each route asks for the right
+The first three groups are about what a match does when it's asked. That each route asks for the right
 thing, and saves the result, is only tested.
 
 **Choosing and releasing**
@@ -124,6 +124,13 @@ thing, and saves the result, is only tested.
   of a finished match has more. The sentences that repeat them are only tested.
 - Distances are right to the millimetre for balls that don't overlap. That they never do is only
   tested.
+
+**Stopping assisting**
+- It succeeds exactly when the caller assists someone in the match, and otherwise changes nothing.
+  Each player whom they assisted is left with no assistant, and no other seat or assistant changes.
+- The stage, the court, the score, the turn, the step and the prepared throw stay as they were.
+- The only throw that they may then prepare is their own. With no seat or invitation, they're an
+  outsider.
 
 **Every route, including any that's added later.** These are also checked at every save.
 - An outsider can't change a match, and it isn't deleted while another player is in it.
