@@ -678,6 +678,19 @@ test "ordinary names can join, in any script" with scenarios {
   })
 }
 
+// The server library takes such a name for an email address that nobody has confirmed.
+test "a member with an @ in their name can host, be invited and assist" with scenarios {
+  name = each("M@ry", "\u{370}@")
+  with_server(() => {
+    ann = sign_up("ann")
+    member = as_user("member").with_login(anonymous().post("/join", login_as(name)))
+    expect member.post("/matches", sides([name], ["ann"])).status() == 201
+    path = invite(ann, ["ann"], [name])
+    expect member.post("{path}/accept", "").text_at("stage") == "playing"
+    expect name_assistant(ann, path, name).text_at("players.0.assistant") == name
+  })
+}
+
 fn either_build() -> u8 {
   if Env.get("ANY_NAME") != "yes" { return main() }
   sign_up_any_name() catch failure { panic("{failure}") }
