@@ -46,6 +46,7 @@ None.
 
 ### People
 - Any member may invite any other, or name them as an assistant, without asking first.
+- A name belongs to whoever joined under it first. One with an @ isn't checked as an email address.
 - A player has one assistant at most, who may be anyone else, even an opponent.
 - An assistant can stop at any stage, and may be named again later. They keep their own assistant,
   and someone who only assisted becomes an outsider.

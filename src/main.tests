@@ -718,7 +718,7 @@ fn sign_up_any_name() {
 
 test "a member who already has a name that's now refused can log in, play and assist"
     with scenarios {
-  name = each("j.smith", "You", "m\u{430}ya")
+  name = each("j.smith", "jo@example.com", "You", "m\u{430}ya")
   scenarios.run(either_build, settings: ["ANY_NAME=yes"], () => {
     expect anonymous().post("/join", login_as(name)).status() == 200
     kill()

@@ -163,8 +163,10 @@ inline fn visit_after(
   Visit(id, changed, tx.user_id)
 }
 
+// `by_name` would leave out a name with an @, as an unconfirmed email address. Here it's just a
+// name, and belongs to whoever took it first.
 fn find_person(tx: Tx, name: Str) -> Person {
-  member = tx.members.by_name(name) else fail Refusal.unknown_name
+  member = tx.members.any_by_name(name) else fail Refusal.unknown_name
   Person { id: member.id, name: member.name }
 }
 
