@@ -18,6 +18,12 @@ None.
 11. Once I've stopped assisting a player, I can't see or change the throw that they're preparing,
     unless they name me again.
 12. Nobody who could log in before is locked out by their name.
+13. A stray press costs me nothing: a shortcut never throws, and one press of back gives me exactly
+    the menu that I had, but for its step.
+14. A shortcut makes exactly the throw that its label gave, and it rolls just as if I had picked it
+    from the lists.
+15. Only my assistant and I can see or use my shortcuts, or see what I've done with them before I
+    release.
 
 ## Other rules
 ### Playing
@@ -43,6 +49,16 @@ None.
   about a millimetre. The last word before a release is exact.
 - Equal scores after the last end are a draw. There's no tie-break.
 - A visit lists the last 26 throws.
+
+### Shortcuts
+- "Toward" is the nearest whole degree from where the ball starts to the target's centre. Balls in
+  the way make no difference.
+- `knock` aims at the lower-numbered of two balls whose readings are equal. If its direction, once
+  rounded, is beyond 62 degrees, it isn't offered, and no other ball takes that one's place.
+- `last` is the latest throw of the player who's up, from any end, even if it was a jack or went out.
+  It's never a teammate's or the assistant's.
+- The shortcut that starts a throw isn't one of its 40 adjustments, and nor is one that was taken back.
+- A player and their assistant get the same shortcuts, in the same words.
 
 ### People
 - Any member may invite any other, or name them as an assistant, without asking first.
