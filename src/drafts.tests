@@ -41,6 +41,40 @@ test "an option that isn't on the list is refused" {
 }
 
 test "going back takes away the last choice" {
-  expect Draft { picks: [4, 0] }.without_last_choice() == Draft { picks: [4] }
-  expect Draft().without_last_choice() is none
+  expect Draft { picks: [4, 0] }.without_last_press() == Draft { picks: [4] }
+  expect Draft().without_last_press() is none
+}
+
+const lob = Throw { direction: 7, strength: 31, softness: :hard }
+
+test "a shortcut makes a throw ready, and leaves nothing to choose" {
+  draft = Draft().with_shortcut(lob)
+  expect draft.throw() == lob and draft.question() == :ready(lob) and not draft.is_empty()
+  expect draft.with_choice(each(1..=5)) is none
+}
+
+test "a throw takes 40 adjustments however it began, and going back undoes every press" {
+  var draft = Draft(), earlier = List<Draft>()
+  if each(true, false) {
+    earlier.push(draft)
+    draft = draft.with_shortcut(lob)
+  } else {
+    for option in options_for(lob) {
+      expect not draft.can_adjust()
+      earlier.push(draft)
+      draft = draft.with_choice(option) else panic("the option is on the list")
+    }
+  }
+
+  for direction in 1..=40 {
+    expect draft.can_adjust()
+    earlier.push(draft)
+    draft = draft.with_shortcut(Throw { ..lob, direction })
+  }
+
+  expect not draft.can_adjust() and draft.throw() == Throw { ..lob, direction: 40 }
+  for was in reverse earlier {
+    draft = draft.without_last_press() else panic("a press still stands")
+    expect draft == was
+  }
 }

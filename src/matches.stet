@@ -78,9 +78,7 @@ pub table Refusal | status: u16 | message: Literal {
 // The host takes a seat at once, and everyone else is invited.
 pub fn Match.new(host_id: Str, red: [Person], blue: [Person], end_count: EndCount) -> Match {
   claim if succeeds {
-    result.game == Game(end_count)
-      and result.draft.picks.is_empty()
-      and result.seats.size == 2 * red.size
+    result.game == Game(end_count) and result.draft.is_empty() and result.seats.size == 2 * red.size
   }
 
   // Each side's players sit in the order that they were named.
@@ -299,7 +297,7 @@ pub fn Match.leave(edit self, id: Str) {
 
   // Someone else's leaving doesn't disturb a player who's choosing.
   claim if (old self).is_up(id) {
-    @draft.picks.is_empty() and @step == old @step + 1
+    @draft.is_empty() and @step == old @step + 1
   } else {
     @differs_only_in_seats(old self)
   }
@@ -419,7 +417,9 @@ pub fn Match.choose(edit self, id: Str, step: Int, option: Int) {
   claim succeeds
     == ((old self).may_prepare(id) and step == old @step and (old @draft).offers(option))
   claim if succeeds {
-    @step == step + 1 and @draft.picks == (old @draft).picks + [option - 1]
+    @step == step + 1
+      and @draft.picks == (old @draft).picks + [option - 1]
+      and @draft.readied.is_empty()
   } else {
     identical(self, old self)
   }
@@ -431,15 +431,15 @@ pub fn Match.choose(edit self, id: Str, step: Int, option: Int) {
 
 pub fn Match.go_back(edit self, id: Str, step: Int) {
   claim succeeds
-    == ((old self).may_prepare(id) and step == old @step and (old @draft).picks.size > 0)
+    == ((old self).may_prepare(id) and step == old @step and not (old @draft).is_empty())
   claim if succeeds {
-    @step == step + 1 and (old @draft).without_last_choice() == @draft
+    @step == step + 1 and (old @draft).without_last_press() == @draft
   } else {
     identical(self, old self)
   }
 
   @check_preparer(id, step)
-  @draft = @draft.without_last_choice() else fail Refusal.nothing_chosen
+  @draft = @draft.without_last_press() else fail Refusal.nothing_chosen
   @step += 1
 }
 
@@ -483,6 +483,6 @@ pub spec fn Match.is_release_of(self, was: Match) -> Bool {
   was.seat_up() is some(seat)
     and was.draft.throw() is some(throw)
     and @game == was.game.after(seat, was.box_of(seat), throw)
-    and @draft.picks.is_empty()
+    and @draft.is_empty()
     and @seats == was.seats
 }

@@ -23,8 +23,8 @@ pub fn for_viewer(contest: Match, viewer_id: Str) -> Menu? {
   // The menu offers just the presses that would be accepted, at the step that they have to quote.
   claim if result is some(menu) {
     menu.step == contest.step
-      and menu.can_go_back == (contest.draft.picks.size > 0)
-      and menu.can_release == (contest.is_up(viewer_id) and contest.draft.picks.size == 7)
+      and menu.can_go_back == (not contest.draft.is_empty())
+      and menu.can_release == (contest.is_up(viewer_id) and contest.draft.throw() is not none)
       and every option: Int {
         contest.draft.offers(option) == (1 <= option <= menu.options.size)
       }
@@ -77,7 +77,7 @@ pub fn for_viewer(contest: Match, viewer_id: Str) -> Menu? {
     step: contest.step,
     question,
     options,
-    can_go_back: not contest.draft.picks.is_empty(),
+    can_go_back: not contest.draft.is_empty(),
     can_release: contest.draft.throw() is not none and contest.is_up(viewer_id),
   }
 }
