@@ -6,7 +6,8 @@ import ./rolling { Throw, ThrowingBox }
 
 pub type EndCount = Int where 1 <= it <= 6
 
-// Two ends' worth, which covers the time between any two of a player's turns.
+// Two ends' worth, which covers the time between any two of a player's turns. `latest_throw`
+// relies on that.
 const reports_kept = 26
 
 // `end` counts from 1.
@@ -63,6 +64,11 @@ pub fn Game.side_ahead(self) -> Side? {
 
   (red, blue) = (@score(:red), @score(:blue))
   if red > blue { :red } else if blue > red { :blue } else { none }
+}
+
+// Returns none if this seat hasn't thrown yet.
+pub fn Game.latest_throw(self, seat: Size) -> Throw? {
+  @reports.last_where(report => report.seat == seat)?.throw
 }
 
 // Makes the next throw. If that finishes an end, it's scored, and the next seat gets the jack.

@@ -13,7 +13,7 @@ pub fn Outlook.for_directions(self, span: Span) -> Text? {
 
   var names = List<Text>()
   for index, piece in @pieces() {
-    if span.low <= whole(@degrees_to(piece.spot)) <= span.high { names.push(@name(index)) }
+    if span.low <= @direction_to(piece.spot) <= span.high { names.push(@name(index)) }
   }
 
   if names.is_empty() { none } else { "Toward {words.list(names)}." }
@@ -41,8 +41,7 @@ fn Outlook.for_line(self, direction: Direction) -> Text? {
 pub fn Outlook.for_strengths(self, direction: Direction, span: Span) -> Text? {
   var hints = List<Text>()
   if @court is some(court) {
-    tenths = (@distance_to(court.jack.spot) + metre / 20) / (metre / 10)
-    if span.low <= tenths <= span.high { hints.push("As far as the jack.") }
+    if span.low <= @strength_to(court.jack.spot) <= span.high { hints.push("As far as the jack.") }
   }
 
   match (@course(direction, span.low), @course(direction, span.high)) {
@@ -81,6 +80,14 @@ fn Outlook.pieces(self) -> List<Piece> {
 fn Outlook.name(self, index: Size) -> Text {
   court = @court else panic("an empty court has no pieces")
   if court.balls.get(index) is some(ball) { words.ball(ball) } else { "the jack" }
+}
+
+// To the nearest whole degree. It may be wider than anyone can throw.
+pub fn Outlook.direction_to(self, spot: Spot) -> Int { whole(@degrees_to(spot)) }
+
+// To the nearest tenth of a metre.
+pub fn Outlook.strength_to(self, spot: Spot) -> Int {
+  (@distance_to(spot) + metre / 20) / (metre / 10)
 }
 
 fn Outlook.distance_to(self, spot: Spot) -> Int {

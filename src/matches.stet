@@ -6,6 +6,7 @@ import ./drafts { Draft }
 import ./ends
 import ./games { EndCount, Game }
 import ./rolling { ThrowingBox }
+import ./shortcuts { Shortcut }
 
 pub data Person { id: Text, name: Text }
 
@@ -427,6 +428,12 @@ pub fn Match.choose(edit self, id: Str, step: Int, option: Int) {
   @check_preparer(id, step)
   @draft = @draft.with_choice(option) else fail Refusal.no_such_option
   @step += 1
+}
+
+// The shortcuts of the player who's up.
+pub fn Match.shortcuts(self) -> List<Shortcut> {
+  seat = @seat_up() else return []
+  shortcuts.offered(@game, seat, @box_of(seat), @draft)
 }
 
 pub fn Match.go_back(edit self, id: Str, step: Int) {

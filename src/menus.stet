@@ -4,14 +4,18 @@ import ./court { Softness }
 import ./drafts { Span }
 import ./hints { Outlook }
 import ./matches { Match }
+import ./rolling { Throw }
+import ./shortcuts { Kind, Shortcut }
 import ./words
 
 pub data Option is Json { number: Int, label: Text, hint: Text? }
+pub data ShortcutOption is Json { name: Text, label: Text, hint: Text }
 
 pub data Menu is Json {
   step: Int,
   question: Text,
   options: List<Option>,
+  shortcuts: List<ShortcutOption>,
   can_go_back: Bool,
   can_release: Bool,
 }
@@ -32,8 +36,8 @@ pub fn for_viewer(contest: Match, viewer_id: Str) -> Menu? {
   }
 
   // The throw that's read back is the one that a release would roll.
-  claim before words.throw(shown) { contest.draft.throw() == shown }
-  claim if result is some(menu) and menu.can_release { words.throw called }
+  claim before read_back(shown, _) { contest.draft.throw() == shown }
+  claim if result is some(menu) and menu.can_release { read_back called }
 
   if not contest.may_prepare(viewer_id) { return none }
   thing = if contest.game.end.court is none { "jack" } else { "ball" }
@@ -69,7 +73,7 @@ pub fn for_viewer(contest: Match, viewer_id: Str) -> Menu? {
         "Only the player can release it."
       }
 
-      "The {thing} is ready: {words.throw(throw)}. {outlook.for_throw(throw)} {next}"
+      "The {thing} is ready: {read_back(throw, outlook)} {next}"
     }
   }
 
@@ -77,9 +81,31 @@ pub fn for_viewer(contest: Match, viewer_id: Str) -> Menu? {
     step: contest.step,
     question,
     options,
+    shortcuts: contest.shortcuts().map(shortcut => describe(shortcut, outlook)),
     can_go_back: not contest.draft.is_empty(),
     can_release: contest.draft.throw() is not none and contest.is_up(viewer_id),
   }
+}
+
+fn read_back(throw: Throw, outlook: Outlook) -> Text {
+  claim result.starts_with(words.throw(throw))
+
+  "{words.throw(throw)}. {outlook.for_throw(throw)}"
+}
+
+fn describe(shortcut: Shortcut, outlook: Outlook) -> ShortcutOption {
+  ShortcutOption {
+    name: shortcut.kind.name,
+    label: "{purpose(shortcut.kind)}: {words.throw(shortcut.throw)}",
+    hint: outlook.for_throw(shortcut.throw),
+  }
+}
+
+// An assistant hears these too, so they don't say "your".
+table purpose(kind: Kind) -> Str {
+  :jack  => "Roll up to the jack"
+  :knock => "Knock the other side's closest ball"
+  :last  => "Repeat the player's last throw"
 }
 
 fn add(edit options: List<Option>, take label: Text, take hint: Text?) {

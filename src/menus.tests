@@ -1,4 +1,5 @@
-import ./matches { make, started, straight }
+import ./matches { make, started, straight, wild }
+import ./rolling { Throw }
 
 // The menu that Ann gets after these choices.
 fn after(take contest: Match, options: [Int]) -> Menu {
@@ -52,4 +53,15 @@ test "following the hints leads to the jack" {
 
   singles.release("ann", singles.step)
   expect singles.game.end.court is some(court) and court.distance_mm(court.balls[0]) == 21
+}
+
+test "a shortcut's label says what it does, and gives the whole throw" {
+  var singles = started("ann", "bo")
+  for throw in [straight, Throw { ..straight, strength: 48 }, wild] { make(edit singles, throw) }
+  menu = for_viewer(singles, "bo") else panic("Bo is up")
+  expect menu.shortcuts.map(shortcut => "{shortcut.name} | {shortcut.label} | {shortcut.hint}") == [
+    "jack | Roll up to the jack: 11 degrees left, rolling 5.1 m, soft | It will hit red 1 after 4.85 m.",
+    "knock | Knock the other side's closest ball: 12 degrees left, rolling 13.0 m, hard | It will hit red 1 after 4.82 m.",
+    "last | Repeat the player's last throw: 62 degrees left, rolling 13.0 m, medium | It will go out.",
+  ]
 }

@@ -1,0 +1,57 @@
+// Whole throws that take one press each.
+import ./court { Ball, Court, Side }
+import ./drafts { Draft }
+import ./ends
+import ./games { Game }
+import ./hints { Outlook }
+import ./rolling { Direction, Strength, Throw, ThrowingBox }
+
+// These are in the order that they're offered, and a request gives one's name.
+pub type Kind = jack | knock | last
+
+pub data Shortcut { kind: Kind, throw: Throw }
+
+// What's offered to the player in this seat, who has prepared this much of their throw.
+pub fn offered(game: Game, seat: Size, box: ThrowingBox, draft: Draft) -> List<Shortcut> {
+  var shortcuts = List<Shortcut>()
+  for kind in Kind.all {
+    if throw_for(kind, game, seat, box, draft) is some(throw) {
+      shortcuts.push(Shortcut { kind, throw })
+    }
+  }
+
+  shortcuts
+}
+
+// Returns none if this shortcut doesn't apply.
+fn throw_for(kind: Kind, game: Game, seat: Size, box: ThrowingBox, draft: Draft) -> Throw? {
+  if not draft.is_empty() { return none }
+  outlook = Outlook { box, court: game.end.court }
+  match kind {
+    :jack => to_jack(outlook)
+    :knock => knock(outlook, ends.side_at(seat).other())
+    :last => game.latest_throw(seat)
+  }
+}
+
+fn to_jack(outlook: Outlook) -> Throw? {
+  jack = (try outlook.court).jack.spot
+  Throw {
+    direction: Direction.of(outlook.direction_to(jack)) else panic("every box can aim at the jack"),
+    strength: Strength.of(outlook.strength_to(jack)) else panic("every box can reach the jack"),
+    softness: :soft,
+  }
+}
+
+fn knock(outlook: Outlook, opponent: Side) -> Throw? {
+  target = try nearest_ball(try outlook.court, opponent)
+  direction = try Direction.of(outlook.direction_to(target.piece.spot))
+  Throw { direction, strength: rolling.full_strength, softness: :hard }
+}
+
+// Of two whose readings are equal, it's the lower-numbered.
+fn nearest_ball(court: Court, side: Side) -> Ball? {
+  court.balls
+    .filter(ball => ball.side == side)
+    .min_by(ball => (court.distance_mm(ball), ball.number))
+}
