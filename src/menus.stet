@@ -103,9 +103,14 @@ fn describe(shortcut: Shortcut, outlook: Outlook) -> ShortcutOption {
 
 // An assistant hears these too, so they don't say "your".
 table purpose(kind: Kind) -> Str {
-  :jack  => "Roll up to the jack"
-  :knock => "Knock the other side's closest ball"
-  :last  => "Repeat the player's last throw"
+  :jack     => "Roll up to the jack"
+  :knock    => "Knock the other side's closest ball"
+  :last     => "Repeat the player's last throw"
+  :left     => "Turn left by one degree"
+  :right    => "Turn right by one degree"
+  :shorter  => "Shorten by 10 cm"
+  :longer   => "Lengthen by 10 cm"
+  :softness => "Change the softness"
 }
 
 fn add(edit options: List<Option>, take label: Text, take hint: Text?) {

@@ -65,3 +65,15 @@ test "a shortcut's label says what it does, and gives the whole throw" {
     "last | Repeat the player's last throw: 62 degrees left, rolling 13.0 m, medium | It will go out.",
   ]
 }
+
+test "each adjustment changes one thing, and its hint is about the throw that it would make" {
+  menu = after(started("ann", "bo"), [3, 3, 3, 1, 3, 4, 2])
+  expect menu.question.starts_with("The jack is ready: straight ahead, rolling 1.9 m, medium.")
+  expect menu.shortcuts.map(shortcut => "{shortcut.name} | {shortcut.label} | {shortcut.hint}") == [
+    "left | Turn left by one degree: 1 degree left, rolling 1.9 m, medium | It will stop 1.80 m up the court, 53 cm left of the middle.",
+    "right | Turn right by one degree: 1 degree right, rolling 1.9 m, medium | It will stop 1.80 m up the court, 47 cm left of the middle.",
+    "shorter | Shorten by 10 cm: straight ahead, rolling 1.8 m, medium | It will stop too short for the jack.",
+    "longer | Lengthen by 10 cm: straight ahead, rolling 2.0 m, medium | It will stop 1.90 m up the court, 50 cm left of the middle.",
+    "softness | Change the softness: straight ahead, rolling 1.9 m, hard | It will stop 1.80 m up the court, 50 cm left of the middle.",
+  ]
+}

@@ -1,5 +1,5 @@
 // Whole throws that take one press each.
-import ./court { Ball, Court, Side }
+import ./court { Ball, Court, Side, Softness }
 import ./drafts { Draft }
 import ./ends
 import ./games { Game }
@@ -7,7 +7,7 @@ import ./hints { Outlook }
 import ./rolling { Direction, Strength, Throw, ThrowingBox }
 
 // These are in the order that they're offered, and a request gives one's name.
-pub type Kind = jack | knock | last
+pub type Kind = jack | knock | last | left | right | shorter | longer | softness
 
 pub data Shortcut { kind: Kind, throw: Throw }
 
@@ -25,13 +25,32 @@ pub fn offered(game: Game, seat: Size, box: ThrowingBox, draft: Draft) -> List<S
 
 // Returns none if this shortcut doesn't apply.
 fn throw_for(kind: Kind, game: Game, seat: Size, box: ThrowingBox, draft: Draft) -> Throw? {
+  if draft.can_adjust() { return adjusted(try draft.throw(), kind) }
   if not draft.is_empty() { return none }
   outlook = Outlook { box, court: game.end.court }
   match kind {
     :jack => to_jack(outlook)
     :knock => knock(outlook, ends.side_at(seat).other())
     :last => game.latest_throw(seat)
+    :left | :right | :shorter | :longer | :softness => none
   }
+}
+
+fn adjusted(throw: Throw, kind: Kind) -> Throw? {
+  match kind {
+    :jack | :knock | :last => none
+    :left => Throw { ..throw, direction: try Direction.of(throw.direction - 1) }
+    :right => Throw { ..throw, direction: try Direction.of(throw.direction + 1) }
+    :shorter => Throw { ..throw, strength: try Strength.of(throw.strength - 1) }
+    :longer => Throw { ..throw, strength: try Strength.of(throw.strength + 1) }
+    :softness => Throw { ..throw, softness: next_softness(throw.softness) }
+  }
+}
+
+table next_softness(softness: Softness) -> Softness {
+  :soft   => :medium
+  :medium => :hard
+  :hard   => :soft
 }
 
 fn to_jack(outlook: Outlook) -> Throw? {

@@ -1,7 +1,7 @@
 import random
-import ./court { Piece, Softness, Spot, court_with, millimetre }
+import ./court { Piece, Spot, court_with, millimetre }
 import ./drafts { Span }
-import ./matches { Match, make, name_up, started, straight, wild }
+import ./matches { Match, make, name_up, prepare, started, straight, wild }
 
 fn throw_of(contest: Match, kind: Kind) -> Throw? {
   contest.shortcuts().first_where(shortcut => shortcut.kind == kind)?.throw
@@ -135,4 +135,28 @@ test "the last throw is always the player's own, whoever misses the jack or leav
     latest[name] = throw
     if rng.below(60) == 0 { teams.leave(["a", "b", "c", "d", "e", "f"][rng.below(6)]) }
   }
+}
+
+fn adjustments_to(direction: Direction, strength: Strength) -> List<Kind> {
+  var singles = started("ann", "bo")
+  make(edit singles, straight)
+  prepare(edit singles, "ann", Throw { direction, strength, softness: :soft })
+  kinds(singles)
+}
+
+test adjustments_to {
+  -61, 7   => [:left, :right, :shorter, :longer, :softness]
+  61, 129  => [:left, :right, :shorter, :longer, :softness]
+  -62, 130 => [:right, :shorter, :softness]
+  62, 6    => [:left, :longer, :softness]
+}
+
+test "softness goes round" {
+  (from, to) = each(
+    (Softness.soft, Softness.medium),
+    (Softness.medium, Softness.hard),
+    (Softness.hard, Softness.soft),
+  )
+  expect adjusted(Throw { ..straight, softness: from }, :softness)
+    == Throw { ..straight, softness: to }
 }
