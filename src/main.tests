@@ -107,9 +107,28 @@ fn choice(step: Int, option: Int) -> Text {
   json.object().put("step", step).put("option", option).finish()
 }
 
+fn shortcut(step: Int, name: Str) -> Text {
+  json.object().put("step", step).put("name", name).finish()
+}
+
+fn step_of(client: TestClient, path: Str) -> Int { client.get(path).int_at("menu.step") }
+
+// Goes back, releases or takes the shortcut of this name, at the current step.
+fn press(client: TestClient, path: Str, name: Str) -> Reply {
+  step = step_of(client, path)
+  reply = if name is "back" | "release" {
+    client.post("{path}/{name}", at_step(step))
+  } else {
+    client.post("{path}/shortcut", shortcut(step, name))
+  }
+
+  expect reply.status() == 200
+  reply
+}
+
 // Makes the choices for a throw, and returns the step at which it's ready.
 fn prepare(client: TestClient, path: Str, throw: Throw) -> Int {
-  var step = client.get(path).int_at("menu.step")
+  var step = step_of(client, path)
   for option in options_for(throw) {
     step = client.post("{path}/choose", choice(step, option)).int_at("menu.step")
   }
@@ -231,6 +250,140 @@ test "whatever fails, an acknowledged throw is kept, and a retry doesn't throw a
     visit = ann.get(path)
     expect visit.int_at("menu.step") == step + 1
     expect visit.text_at("menu.question") == "Which way should the ball go?"
+  })
+}
+
+fn shortcut_names(visit: Reply) -> List<Text> {
+  List.filled_by(
+    visit.int_at("menu.shortcuts.size"),
+    at => visit.text_at("menu.shortcuts.{at}.name"),
+  )
+}
+
+// Each shortcut's name, and the throw that its label gives.
+fn offers(visit: Reply) -> List<Text> {
+  List.filled_by(visit.int_at("menu.shortcuts.size"), at => {
+    label = visit.text_at("menu.shortcuts.{at}.label")
+    "{visit.text_at("menu.shortcuts.{at}.name")}:{label.cut(':').1 else panic("it gives no throw")}"
+  })
+}
+
+fn is_ready(visit: Reply, throw: Str) -> Bool {
+  visit.text_at("menu.question").contains(" is ready: {throw}. ")
+}
+
+test "shortcuts start and adjust a throw, and back undoes each one after a restart" with scenarios {
+  with_server(() => {
+    (ann, bo, path) = singles()
+    expect ann.get(path).json_at("menu.shortcuts") == "[]"
+    expect is_refused(ann.post("{path}/shortcut", shortcut(0, "last")), 400, "no_such_option")
+
+    hers = make(ann, path, straight)
+    expect hers.int_at("menu.step") == 8
+    expect offers(hers) == [
+      "jack: straight ahead, rolling 5.0 m, soft",
+      "last: straight ahead, rolling 5.0 m, medium",
+    ]
+    expect hers.text_at("menu.shortcuts.1.hint") == "It will hit the jack after 4.91 m."
+    expect press(ann, path, "last").contains("Red has 6 balls left")
+    for _ in 0..2 { _ = press(ann, path, "shorter") }
+    expect ann.post("{path}/release", at_step(11)).contains("It stopped 11.4 cm from the jack.")
+
+    his = bo.get(path)
+    expect offers(his) == [
+      "jack: 11 degrees left, rolling 5.1 m, soft",
+      "knock: 12 degrees left, rolling 13.0 m, hard",
+    ]
+    expect his.text_at("menu.shortcuts.0.hint") == "It will hit red 1 after 4.85 m."
+    expect his.text_at("menu.shortcuts.1.hint") == "It will hit red 1 after 4.82 m."
+    expect bo.post("{path}/shortcut", shortcut(12, "jack")).status() == 200
+    expect is_refused(bo.post("{path}/shortcut", shortcut(12, "jack")), 409, "old_step")
+
+    _ = press(bo, path, "left")
+    expect is_ready(press(bo, path, "softness"), "12 degrees left, rolling 5.1 m, medium")
+    kill()
+    start([])
+    expect is_ready(press(bo, path, "back"), "12 degrees left, rolling 5.1 m, soft")
+    expect is_ready(press(bo, path, "back"), "11 degrees left, rolling 5.1 m, soft")
+    expect press(bo, path, "back").body == his.body.replace(`"step":12`, `"step":18`)
+    expect is_refused(bo.post("{path}/back", at_step(18)), 409, "nothing_chosen")
+  })
+}
+
+test "a throw from the lists is adjusted within the limits, and back leads into the lists"
+    with scenarios {
+  with_server(() => {
+    (ann, bo, path) = singles()
+    _ = make(ann, path, straight)
+    for at, option in options_for(Throw { direction: -62, strength: 6, softness: :hard }) {
+      expect shortcut_names(ann.post("{path}/choose", choice(8 + at, option)))
+        == if at < 6 { List<Text>() } else { ["right", "longer", "softness"] }
+    }
+
+    expect is_ready(press(ann, path, "softness"), "62 degrees left, rolling 0.6 m, soft")
+    expect is_ready(press(ann, path, "back"), "62 degrees left, rolling 0.6 m, hard")
+    expect press(ann, path, "back").text_at("menu.question") == "How soft should the ball be?"
+    expect ann.post("{path}/choose", choice(18, 3)).status() == 200
+    _ = press(ann, path, "release")
+    expect shortcut_names(bo.get(path)) == ["jack"]
+  })
+}
+
+test "after 40 adjustments, the player can only go back or release" with scenarios {
+  with_server(() => {
+    (ann, _, path) = singles()
+    _ = make(ann, path, straight)
+    if each(true, false) { _ = prepare(ann, path, straight) } else { _ = press(ann, path, "last") }
+    for _ in 0..20 {
+      for name in ["left", "right"] { _ = press(ann, path, name) }
+    }
+
+    full = ann.get(path)
+    expect full.json_at("menu.shortcuts") == "[]" and full.json_at("menu.can_release") == "true"
+    expect is_refused(
+      ann.post("{path}/shortcut", shortcut(full.int_at("menu.step"), "left")),
+      400,
+      "no_such_option",
+    )
+
+    visit = press(ann, path, "back")
+    expect is_ready(visit, "1 degree left, rolling 5.0 m, medium")
+    expect shortcut_names(visit) == ["left", "right", "shorter", "longer", "softness"]
+    _ = press(ann, path, "longer")
+    expect press(ann, path, "release").contains("red 1 (1 degree left, rolling 5.1 m, medium)")
+  })
+}
+
+test "an assistant takes their player's shortcuts, and nobody else can" with scenarios {
+  with_server(() => {
+    (ann, cy, path) = pairs()
+    (bo, eve) = (log_in("bo"), sign_up("eve"))
+    expect name_assistant(cy, path, "ann").status() == 200
+    _ = make(ann, path, Throw { direction: 5, strength: 60, softness: :hard })
+    _ = make(ann, path, Throw { direction: 0, strength: 30, softness: :soft })
+    expect is_ready(press(bo, path, "jack"), "5 degrees left, rolling 6.0 m, soft")
+    his = press(bo, path, "release")
+    expect his.contains("It stopped 2.4 cm from the jack.")
+      and his.json_at("players.2.is_up") == "true"
+
+    for client in [cy, ann] {
+      expect offers(client.get(path)) == [
+        "jack: 14 degrees left, rolling 6.2 m, soft",
+        "knock: 14 degrees left, rolling 13.0 m, hard",
+      ]
+    }
+
+    step = press(ann, path, "knock").int_at("menu.step")
+    expect is_refused(ann.post("{path}/release", at_step(step)), 403, "only_the_player")
+    expect bo.get(path).body == his.body
+    for tried in [step - 1, step, -1] {
+      for name in ["left", "knock", "nonsense", ""] {
+        expect is_refused(bo.post("{path}/shortcut", shortcut(tried, name)), 403, "not_your_turn")
+        expect eve.post("{path}/shortcut", shortcut(tried, name)).status() == 404
+      }
+    }
+
+    expect press(cy, path, "back").text_at("menu.question") == "Which way should the ball go?"
   })
 }
 
@@ -578,6 +731,10 @@ fn set_up_customer(name: Str) -> Customer {
   expect name_assistant(host, path, "{name}-helper").status() == 200
   _ = make(host, path, straight)
   expect host.post("{path}/back", at_step(prepare(helper, path, straight))).status() == 200
+
+  // It also has to see a shortcut that works.
+  expect host.post("{path}/choose", choice(step_of(host, path), 1)).status() == 200
+  _ = press(helper, path, "left")
   Customer {
     people: [host, rival, helper],
     refused: [(helper, "POST /matches/:id/release")],

@@ -33,8 +33,8 @@ pub type Seats = List<Seat> where it.size == 2 or it.size == 4 or it.size == 6
 // One player is up at a time, and `draft` is their throw. So nothing on the court can change while
 // they choose.
 //
-// `step` goes up with each choice and release, and a request has to quote it. That stops a repeated
-// press from counting twice, and a throw from being released after it has changed.
+// `step` goes up with each choice, shortcut and release, and a request has to quote it. That stops
+// a repeated press from counting twice, and a throw from being released after it has changed.
 pub type Match {
   pub readonly seats: Seats,
   pub readonly game: Game,
@@ -434,6 +434,13 @@ pub fn Match.choose(edit self, id: Str, step: Int, option: Int) {
 pub fn Match.shortcuts(self) -> List<Shortcut> {
   seat = @seat_up() else return []
   shortcuts.offered(@game, seat, @box_of(seat), @draft)
+}
+
+pub fn Match.take_shortcut(edit self, id: Str, step: Int, name: Str) {
+  @check_preparer(id, step)
+  shortcut = @shortcuts().first_where(it => it.kind.name == name) else fail Refusal.no_such_option
+  @draft = @draft.with_shortcut(shortcut.throw)
+  @step += 1
 }
 
 pub fn Match.go_back(edit self, id: Str, step: Int) {

@@ -98,6 +98,18 @@ test "a repeated press counts once, and an unfinished throw can't be released" {
   expect singles.draft == Draft()
 }
 
+test "a shortcut that isn't on the current list is refused, though an old step comes first" {
+  var singles = started("ann", "bo")
+  make(edit singles, straight)
+  name = each("knock", "left", "Jack", "jack ", "", "release")
+  expect singles.take_shortcut("ann", 7, name) fails :old_step
+  expect singles.take_shortcut("ann", 8, name) fails :no_such_option
+
+  singles.take_shortcut("ann", 8, "jack")
+  expect singles.take_shortcut("ann", 9, "last") fails :no_such_option
+  expect singles.choose("ann", 9, 1) fails :no_such_option
+}
+
 // Ann is up, and Ada assists her.
 pub fn assisted() -> Match {
   var pairs = started("ann cy", "bo di")

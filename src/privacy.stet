@@ -10,6 +10,7 @@ pub type Action =
   | set_assistant(Person?)
   | stop_assisting
   | choose(step: Int, option: Int)
+  | take_shortcut(step: Int, name: Text)
   | go_back(step: Int)
   | release(step: Int)
 
@@ -19,6 +20,7 @@ fn perform(edit contest: Match, user_id: Str, action: Action) {
     :set_assistant(person) => contest.set_assistant(user_id, person)
     :stop_assisting => contest.stop_assisting(user_id)
     :choose(step, option) => contest.choose(user_id, step, option)
+    :take_shortcut(step, name) => contest.take_shortcut(user_id, step, name)
     :go_back(step) => contest.go_back(user_id, step)
     :release(step) => contest.release(user_id, step)
   }

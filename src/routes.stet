@@ -21,6 +21,7 @@ pub fn add_routes(edit router: http.Router<Text>) {
   router.write("DELETE /matches/:id/assistant", dismiss_assistant)
   router.write("POST /matches/:id/stop-assisting", stop_assisting)
   router.write("POST /matches/:id/choose", choose)
+  router.write("POST /matches/:id/shortcut", take_shortcut)
   router.write("POST /matches/:id/back", go_back)
   add_release_route(edit router)
 }
@@ -117,12 +118,29 @@ fn step_down(edit state: State, tx: Tx, id: Str) {
 }
 
 data Choice is Json { step: Int, option: Int }
+data ShortcutChoice is Json { step: Int, name: Text }
 data AtStep is Json { step: Int }
 
 fn choose(caller: SignedIn<Text>, request: Request, id: Str, choice: Choice) -> Response {
   claim before Match.choose(_, _, step, option) { step == choice.step and option == choice.option }
 
   act(caller, request, id, (contest, tx) => contest.choose(tx.user_id, choice.step, choice.option))
+}
+
+fn take_shortcut(
+  caller: SignedIn<Text>,
+  request: Request,
+  id: Str,
+  choice: ShortcutChoice,
+) -> Response {
+  claim before Match.take_shortcut(_, _, step, name) { step == choice.step and name == choice.name }
+
+  act(
+    caller,
+    request,
+    id,
+    (contest, tx) => contest.take_shortcut(tx.user_id, choice.step, choice.name),
+  )
 }
 
 fn go_back(caller: SignedIn<Text>, request: Request, id: Str, at: AtStep) -> Response {
