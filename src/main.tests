@@ -500,6 +500,31 @@ test "if an assistant goes back as the player releases, only one of them succeed
   })
 }
 
+test "of a release and two adjustments that are sent at once, only one counts" with scenarios {
+  with_server(() => {
+    (ann, _, path) = singles()
+    ada = sign_up("ada")
+    _ = name_assistant(ann, path, "ada")
+    step = prepare(ada, path, straight)
+    (released, adjusted) = simulate(
+      only: [],
+      () => tasks.all(
+        () => ann.post("{path}/release", at_step(step)).status(),
+        () => tasks.map_index(2, _ => ada.post("{path}/shortcut", shortcut(step, "left")).status()),
+      ),
+    )
+
+    visit = ann.get(path)
+    expect visit.int_at("menu.step") == step + 1
+    if released == 200 {
+      expect adjusted == [409, 409] and visit.contains("the jack (straight ahead, rolling 5.0 m")
+    } else {
+      expect released == 409 and adjusted.sorted() == [200, 409]
+      expect is_ready(visit, "1 degree left, rolling 5.0 m, medium")
+    }
+  })
+}
+
 test "guests who accept at once, as the host names an assistant, each keep their change"
     with scenarios {
   with_server(() => {
@@ -685,6 +710,24 @@ test "a teammate, their assistant and an opponent can't tell that a throw is bei
   })
 }
 
+test "nobody but their assistant can tell what a player has done with shortcuts" with scenarios {
+  set_time_limit(5m)
+  two_worlds.run(with_server, worlds => {
+    (ann, cy, path) = pairs()
+    onlookers = [cy, sign_up("cal"), log_in("bo"), sign_up("ada")]
+    expect name_assistant(cy, path, "cal").status() == 200
+    expect name_assistant(ann, path, "ada").status() == 200
+    _ = make(ann, path, straight)
+    expect ann.delete("{path}/assistant").status() == 200
+    _ = worlds.secretly(owner: ann, outsiders: onlookers, () => {
+      _ = press(ann, path, "last")
+      press(ann, path, "left")
+    })
+
+    press_everything(onlookers, path, [8, 10])
+  })
+}
+
 test "someone who has stopped assisting can't tell how the throw goes on" with scenarios {
   set_time_limit(5m)
   two_worlds.run(with_server, worlds => {
@@ -711,6 +754,10 @@ fn press_everything(clients: [TestClient], path: Str, steps: [Int]) {
   for client in clients {
     for step in steps {
       _ = client.post("{path}/choose", choice(step, 1))
+      for name in ["jack", "last", "left"] {
+        _ = client.post("{path}/shortcut", shortcut(step, name))
+      }
+
       _ = client.post("{path}/back", at_step(step))
       _ = client.post("{path}/release", at_step(step))
     }
@@ -795,7 +842,8 @@ test "a write that's repeated under its key is done once, and its reply isn't ke
       ("DELETE", "{path}/assistant", ""),
       ("POST", "{path}/back", at_step(ready)),
       ("POST", "{path}/choose", choice(ready + 1, 1)),
-      ("POST", "{path}/release", at_step(ready + 2)),
+      ("POST", "{path}/shortcut", shortcut(ready + 2, "left")),
+      ("POST", "{path}/release", at_step(ready + 3)),
     ]
 
     for number, (method, target, body) in writes {

@@ -210,6 +210,15 @@ test "a teammate takes over from a player who leaves, and starts their own throw
   expect name_up(pairs) == "bo"
 }
 
+test "a teammate who takes over gets neither the leaver's shortcut nor their last throw" {
+  var pairs = assisted()
+  make(edit pairs, straight)
+  pairs.take_shortcut("ada", pairs.step, "last")
+  pairs.leave("ann")
+  expect name_up(pairs) == "cy" and pairs.draft == Draft()
+  expect pairs.take_shortcut("cy", pairs.step, "last") fails :no_such_option
+}
+
 test "someone else's leaving doesn't disturb a player who's choosing" {
   var pairs = assisted()
   prepare(edit pairs, "ann", straight)

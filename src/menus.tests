@@ -1,4 +1,5 @@
-import ./matches { make, started, straight, wild }
+import random
+import ./matches { make, name_up, prepare, started, straight, wild }
 import ./rolling { Throw }
 
 // The menu that Ann gets after these choices.
@@ -76,4 +77,41 @@ test "each adjustment changes one thing, and its hint is about the throw that it
     "longer | Lengthen by 10 cm: straight ahead, rolling 2.0 m, medium | It will stop 1.90 m up the court, 50 cm left of the middle.",
     "softness | Change the softness: straight ahead, rolling 1.9 m, hard | It will stop 1.80 m up the court, 50 cm left of the middle.",
   ]
+}
+
+// Takes a shortcut, and checks it against its label, its hint, a press of back and the lists.
+fn take_and_check(edit contest: Match, name: Str, offer: ShortcutOption) {
+  before = copy contest
+  menu = for_viewer(before, name) else panic("they're up")
+  contest.take_shortcut(name, contest.step, offer.name)
+  expect contest.game == before.game and contest.step == before.step + 1
+
+  told = offer.label.cut(':').1 else panic("the label gives no throw")
+  expect for_viewer(contest, name) is some(ready)
+    and ready.question.ends_with(" is ready:{told}. {offer.hint} Release it, or go back?")
+
+  var undone = copy contest
+  undone.go_back(name, undone.step)
+  expect for_viewer(undone, name) == Menu { ..menu, step: menu.step + 2 }
+}
+
+test "through a match, each shortcut does as it says, can be undone and rolls as from the lists" (
+  seed: u64,
+) {
+  var rng = random.new(seed), contest = started("ann cy", "bo di"), listed = copy contest
+  while contest.stage() == :playing {
+    name = name_up(contest)
+    if contest.shortcuts().is_empty() or rng.below(4) == 0 {
+      prepare(edit contest, name, Throw { ..straight, direction: rng.below(41) - 20 })
+    }
+
+    for _ in 0..=rng.below(3) {
+      offers = for_viewer(contest, name)?.shortcuts else panic("they're up")
+      take_and_check(edit contest, name, offers[rng.below(offers.size)])
+    }
+
+    make(edit listed, contest.draft.throw() else panic("the throw is ready"))
+    contest.release(name, contest.step)
+    expect contest.game == listed.game
+  }
 }
