@@ -68,6 +68,16 @@ pub fn Game.side_ahead(self) -> Side? {
 
 // Returns none if this seat hasn't thrown yet.
 pub fn Game.latest_throw(self, seat: Size) -> Throw? {
+  // It's never another seat's, and no later report is this seat's.
+  claim (result is none) == every report in @reports { report.seat != seat }
+  claim if result is some(throw) {
+    any at, report in @reports {
+      report.seat == seat
+        and report.throw == throw
+        and every later in at + 1..@reports.size { @reports[later].seat != seat }
+    }
+  }
+
   @reports.last_where(report => report.seat == seat)?.throw
 }
 

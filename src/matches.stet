@@ -235,6 +235,7 @@ pub fn Match.set_assistant(edit self, id: Str, take assistant: Person?) {
 
   // Naming an assistant doesn't change whose turn it is, or let the player in on another's.
   claim @stage() == (old self).stage() and @may_prepare(id) == (old self).may_prepare(id)
+  claim @seat_up() == (old self).seat_up()
 
   // Everyone keeps their seat, and the other players keep their assistants.
   claim if succeeds {
@@ -432,11 +433,34 @@ pub fn Match.choose(edit self, id: Str, step: Int, option: Int) {
 
 // The shortcuts of the player who's up.
 pub fn Match.shortcuts(self) -> List<Shortcut> {
+  claim if @seat_up() is some(seat) {
+    result == shortcuts.offered(@game, seat, @box_of(seat), @draft)
+  } else {
+    result.is_empty()
+  }
+
   seat = @seat_up() else return []
   shortcuts.offered(@game, seat, @box_of(seat), @draft)
 }
 
 pub fn Match.take_shortcut(edit self, id: Str, step: Int, name: Str) {
+  claim succeeds
+    == ((old self).may_prepare(id)
+      and step == old @step
+      and any listed in (old self).shortcuts() { listed.kind.name == name })
+  claim if succeeds {
+    @step == step + 1 and @seats == old @seats
+  } else {
+    identical(self, old self)
+  }
+
+  // The throw that was listed under that name is now the ready one, and going back undoes that.
+  claim if succeeds {
+    (old @draft) == @draft.without_last_press() and every listed in (old self).shortcuts() {
+      if listed.kind.name == name { @draft.throw() == listed.throw }
+    }
+  }
+
   @check_preparer(id, step)
   shortcut = @shortcuts().first_where(it => it.kind.name == name) else fail Refusal.no_such_option
   @draft = @draft.with_shortcut(shortcut.throw)
@@ -455,6 +479,30 @@ pub fn Match.go_back(edit self, id: Str, step: Int) {
   @check_preparer(id, step)
   @draft = @draft.without_last_press() else fail Refusal.nothing_chosen
   @step += 1
+}
+
+// After a shortcut and one press of back, by the player or their assistant, only the step has
+// changed. Nothing calls this, and `stet prove` proves it.
+pub fn a_stray_shortcut_costs_nothing(
+  edit contest: Match,
+  presser_id: Str,
+  name: Str,
+  undoer_id: Str,
+) -> ProofOnly<Bool> fails nothing {
+  proved require contest.may_prepare(undoer_id)
+  claim result
+
+  before = copy contest
+  contest.take_shortcut(presser_id, contest.step, name) catch _ {
+    return proof_only(contest == before)
+  }
+
+  contest.go_back(undoer_id, contest.step) catch _ { return proof_only(false) }
+  proof_only(contest.differs_only_in_step(before))
+}
+
+pub spec fn Match.differs_only_in_step(self, was: Match) -> Bool {
+  @seats == was.seats and @game == was.game and @draft == was.draft
 }
 
 fn Match.check_preparer(self, id: Str, step: Int) {

@@ -1,7 +1,7 @@
 // The question that's put to a player or their assistant, and its short list of answers.
 import json { Json }
 import ./court { Softness }
-import ./drafts { Span }
+import ./drafts { Draft, Span }
 import ./hints { Outlook }
 import ./matches { Match }
 import ./rolling { Throw }
@@ -39,12 +39,41 @@ pub fn for_viewer(contest: Match, viewer_id: Str) -> Menu? {
   claim before read_back(shown, _) { contest.draft.throw() == shown }
   claim if result is some(menu) and menu.can_release { read_back called }
 
-  if not contest.may_prepare(viewer_id) { return none }
-  thing = if contest.game.end.court is none { "jack" } else { "ball" }
-  outlook = Outlook { box: contest.box_of(try contest.seat_up()), court: contest.game.end.court }
+  // It lists just the shortcuts that would be accepted, and each label ends with that one's throw.
+  claim if result is some(menu) {
+    menu.shortcuts.size == contest.shortcuts().size and every at, shortcut in contest.shortcuts() {
+      menu.shortcuts[at].name == shortcut.kind.name
+        and menu.shortcuts[at].label.ends_with(": {words.throw(shortcut.throw)}")
+    }
+  }
 
+  if not contest.may_prepare(viewer_id) { return none }
+  outlook = Outlook { box: contest.box_of(try contest.seat_up()), court: contest.game.end.court }
+  (question, options) = ask(contest.draft, outlook, contest.is_up(viewer_id))
+  Menu {
+    step: contest.step,
+    question,
+    options,
+    shortcuts: contest.shortcuts().map(shortcut => describe(shortcut, outlook)),
+    can_go_back: not contest.draft.is_empty(),
+    can_release: contest.draft.throw() is not none and contest.is_up(viewer_id),
+  }
+}
+
+// A press that's been undone leaves no trace in the menu, but for its step.
+pub proof fn the_step_changes_nothing_else(contest: Match, was: Match, viewer_id: Str) {
+  require contest.differs_only_in_step(was)
+
+  claim if for_viewer(contest, viewer_id) returns some(now)
+      and for_viewer(was, viewer_id) returns some(before) {
+    now == Menu { ..before, step: contest.step }
+  }
+}
+
+fn ask(draft: Draft, outlook: Outlook, is_player: Bool) -> (Text, List<Option>) {
+  thing = if outlook.court is none { "jack" } else { "ball" }
   var options = List<Option>()
-  question = match contest.draft.question() {
+  question = match draft.question() {
     :direction(spans) => {
       for span in spans {
         add(edit options, direction_label(span), outlook.for_directions(span))
@@ -67,24 +96,13 @@ pub fn for_viewer(contest: Match, viewer_id: Str) -> Menu? {
       "How soft should the {thing} be?"
     }
     :ready(throw) => {
-      next = if contest.is_up(viewer_id) {
-        "Release it, or go back?"
-      } else {
-        "Only the player can release it."
-      }
+      next = if is_player { "Release it, or go back?" } else { "Only the player can release it." }
 
       "The {thing} is ready: {read_back(throw, outlook)} {next}"
     }
   }
 
-  Menu {
-    step: contest.step,
-    question,
-    options,
-    shortcuts: contest.shortcuts().map(shortcut => describe(shortcut, outlook)),
-    can_go_back: not contest.draft.is_empty(),
-    can_release: contest.draft.throw() is not none and contest.is_up(viewer_id),
-  }
+  (question, options)
 }
 
 fn read_back(throw: Throw, outlook: Outlook) -> Text {
