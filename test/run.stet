@@ -1,5 +1,5 @@
-// Runs the built server at its largest sizes: the longest team match, which is killed partway, and
-// a member with as many matches as they may have.
+// Runs the built server at its largest sizes: the longest team match, which is killed partway and
+// has every adjustment that it may, and a member with as many matches as they may have.
 import exec
 import json { Json }
 import settings
@@ -9,7 +9,8 @@ data Login is Json { name: Text, password: Text }
 data Joined is Json { token: Text }
 data Player is Json { is_up: Bool }
 data Option is Json { number: Int, hint: Text = "" }
-data Menu is Json { step: Int, options: List<Option>, can_release: Bool }
+data Shortcut is Json { name: Text }
+data Menu is Json { step: Int, options: List<Option>, shortcuts: List<Shortcut>, can_release: Bool }
 
 data Visit is Json {
   id: Text,
@@ -47,11 +48,9 @@ fn throw(player: web.Client, id: Str) -> Visit {
   var visit = player.get_json<Visit>("/matches/{id}")
   loop {
     menu = visit.menu else panic("the player who's up has no menu")
-    request = json.object().put("step", menu.step)
-    if menu.can_release {
-      return player.post_json<Visit>("/matches/{id}/release", request.finish())
-    }
+    if menu.can_release { return adjust_and_release(player, id, menu.step) }
 
+    request = json.object().put("step", menu.step)
     wanted = menu.options.first_where(
       option => option.hint.contains("the jack")
         and not option.hint.starts_with("Passes")
@@ -61,6 +60,20 @@ fn throw(player: web.Client, id: Str) -> Visit {
     number = wanted?.number else menu.options.size / 2 + 1
     visit = player.post_json<Visit>("/matches/{id}/choose", request.put("option", number).finish())
   }
+}
+
+// Turns the ready throw left and right by turns, 40 times in all, so that it ends as it began.
+fn adjust_and_release(player: web.Client, id: Str, step: Int) -> Visit {
+  for done in 0..40 {
+    request = json.object()
+      .put("step", step + done)
+      .put("name", if done % 2 == 0 { "left" } else { "right" })
+    menu = player.post_json<Visit>("/matches/{id}/shortcut", request.finish()).menu
+      else panic("a shortcut ended the turn")
+    if menu.shortcuts.is_empty() != (done == 39) { panic("the limit isn't 40 adjustments") }
+  }
+
+  player.post_json<Visit>("/matches/{id}/release", json.object().put("step", step + 40).finish())
 }
 
 fn fill_quota(ann: web.Client) {
