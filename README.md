@@ -1,8 +1,9 @@
 # Boccia at Your Pace
 
-An HTTP service for correspondence boccia. A throw is seven untimed choices from short lists, so
-playing well never depends on a steady hand. An assistant may make the choices, but only the player
-can release the ball. The service rolls it, measures the court, and describes it in plain words.
+An HTTP service for correspondence boccia. A throw is seven untimed choices from short lists, or one
+shortcut, so playing well never depends on a steady hand. An assistant may prepare the throw, but only
+the player can release the ball. The service rolls it, measures the court, and describes it in plain
+words.
 
 ## Running it
 
@@ -48,9 +49,22 @@ assistant also get a `menu`. Here is part of the last one:
       "options": [
         …, {"number": 3, "label": "12 degrees left to 12 degrees right", "hint": "Toward the jack."}, …
       ],
+      "shortcuts": [
+        {
+          "name": "jack",
+          "label": "Roll up to the jack: straight ahead, rolling 5.0 m, soft",
+          "hint": "It will hit the jack after 4.91 m."
+        }, …
+      ],
       "can_go_back": false,
       "can_release": false
     }
+
+For her first ball, Maya takes her last throw again, makes it a little shorter, and releases it:
+
+    send $maya $match/shortcut '{"step": 8, "name": "last"}'
+    send $maya $match/shortcut '{"step": 9, "name": "shorter"}'
+    send $maya $match/release '{"step": 10}'
 
 A visit also has `id`, `stage`, `players`, `end`, `ends`, `score`, `winner` and `recent_throws`. The
 stage is `inviting`, `called_off`, `playing`, `forfeited` or `finished`.
@@ -68,7 +82,8 @@ stage is `inviting`, `called_off`, `playing`, `forfeited` or `finished`.
 | `PUT /matches/:id/assistant` | `name` | Names your assistant for this match. `DELETE` dismisses them |
 | `POST /matches/:id/stop-assisting` | | Stops assisting everyone whom you assist in this match, and replies 204. You keep your own seat or invitation. If you assist nobody, it's 409 `not_assisting` |
 | `POST /matches/:id/choose` | `step`, `option` | Picks an option by its number |
-| `POST /matches/:id/back` | `step` | Takes back the last choice |
+| `POST /matches/:id/shortcut` | `step`, `name` | Makes that shortcut's throw the ready one. A name that isn't in the menu gets 400 `no_such_option` |
+| `POST /matches/:id/back` | `step` | Takes back the latest choice, shortcut or adjustment that still stands |
 | `POST /matches/:id/release` | `step` | Throws |
 
 `step` is the one in the menu that you're answering. An old one is refused and changes nothing, so a
@@ -83,6 +98,30 @@ and otherwise it isn't their turn. Never send the same press again with a newer 
 To retry another write safely, such as an invitation, send an `idempotency-key` header. If it was
 done in the last day, the repeat gets 409 `already_done`, and not the first reply, unless that was an
 empty 204. A refusal has an `error` code and a plain `message`. NOTES.md has the finer rules of play.
+
+### Shortcuts
+A shortcut makes a whole throw ready in one press, and never throws it. Its `label` gives that throw,
+and its `hint` says what the throw will do. Every menu has a list of them, in the order below, which
+may be empty. Whoever may choose may take one, and it's refused just as a choice is.
+
+While nothing has been chosen, these start a throw:
+
+| Name | The throw | It's offered |
+|-|-|-|
+| `jack` | Toward the jack, as far as the jack, and soft | Once the jack is in play |
+| `knock` | Toward the other side's ball that's nearest the jack, 13.0 m, and hard | If they have a ball in play, and that one isn't beyond 62 degrees |
+| `last` | The same as the player's own latest throw | Once they've released one in this match |
+
+Once a throw is ready, by a shortcut or by the seven choices, these adjust it:
+
+| Name | The change | It's offered |
+|-|-|-|
+| `left`, `right` | One degree | Unless that passes 62 degrees |
+| `shorter`, `longer` | 10 cm | Unless that leaves 0.6 m to 13.0 m |
+| `softness` | Soft becomes medium, medium becomes hard, and hard becomes soft | Always |
+
+A throw takes 40 adjustments at most, not counting any that were taken back. At 40 the list is empty,
+and the player can still go back or release. It's also empty partway through the seven choices.
 
 ### Names
 The descriptions repeat a name as it is, so joining refuses one that:
@@ -99,19 +138,32 @@ joined before these rules keeps their name, and the descriptions still repeat it
 
 ### Proved
 The proofs cover calls that return, and take the server library's word for how rows are stored.
-The first three groups are about what a match does when it's asked. That each route asks for the right
+The first four groups are about what a match does when it's asked. That each route asks for the right
 thing, and saves the result, is only tested.
 
 **Choosing and releasing**
 - One person is up at a time, and they hold a player's seat on the side whose turn it is. They and
-  their own assistant may choose and go back, and nobody else. Going back exactly undoes a choice.
-- A release succeeds exactly when the player who's up asks for it, at the current step, with every
-  choice made. The prepared throw is rolled from their box, among all that's on the court, and the
+  their own assistant may choose, take a shortcut and go back, and nobody else. Going back exactly undoes a choice.
+- A release succeeds exactly when the player who's up asks for it, at the current step, with a
+  throw ready. The prepared throw is rolled from their box, among all that's on the court, and the
   next throw starts from no choices.
-- Any change to the prepared throw or the court moves the step on. Choosing, going back and releasing
-  all need the request to quote the current step, and change nothing if they're refused.
+- Any change to the prepared throw or the court moves the step on. Choosing, taking a shortcut, going
+  back and releasing all need the request to quote the current step, and change nothing if they're
+  refused.
 - The menu has that step, and offers just the presses that would be accepted. The throw that it puts
   into words is the one that a release would roll. The words themselves are only tested.
+
+**Shortcuts**
+- A shortcut changes only the prepared throw and the step, so it never throws. One press of back then
+  gives the menu that there was before, but for its step.
+- The throw that it makes ready is the one that its label ends with. A release rolls that throw in the
+  same way whether it came from a shortcut or from the lists.
+- Each adjustment changes one thing by one notch. It's offered exactly when a throw is ready, fewer
+  than 40 adjustments stand, and it stays within the limits. Partway through the choices, nothing is
+  offered.
+- `last` is the player's own latest throw among those that the match keeps. That the 26 it keeps always
+  go back far enough is only tested, as are the throws that `jack` and `knock` make, and that
+  `knock` is offered just when it should be.
 
 **Turns and the score**
 - The side that lies farther away throws next, a side with no balls is skipped, and a throw uses up
@@ -150,9 +202,9 @@ thing, and saves the result, is only tested.
 **What stays hidden**
 - An outsider who names a match is refused just as if it didn't exist, and a list holds only matches
   that the caller is in.
-- For anyone but the player who's up and their assistant, the choices make no difference to a visit,
-  to a list's entry, or to how a press is refused. The step in a later menu does tell how many
-  presses were made.
+- For anyone but the player who's up and their assistant, the choices and shortcuts make no difference
+  to a visit, to a list's entry, or to how a press is refused. The step in a later menu does tell how
+  many presses were made.
 - These proofs stop at the requests that src/privacy.stet lists, and at a reply's value before it's
   written as JSON. They trust each handler to pass the real caller, and say nothing of timing. The
   rest, including a list's pages, is tested by running the server with and without the secret, and
@@ -169,4 +221,5 @@ The limit on a member's matches is checked at every save.
 ### Only tested
 Besides what's named above: the collisions, that each option means what its label says, the
 descriptions and hints, which invitations are valid, that a list leaves out none of the caller's
-matches, accounts and their deletion, and that changes survive crashes and races.
+matches, accounts and their deletion, that changes survive crashes and races, and that a match which
+was stored before there were shortcuts carries on.
