@@ -143,7 +143,8 @@ thing, and saves the result, is only tested.
 
 **Choosing and releasing**
 - One person is up at a time, and they hold a player's seat on the side whose turn it is. They and
-  their own assistant may choose, take a shortcut and go back, and nobody else. Going back exactly undoes a choice.
+  their own assistant may choose, take a shortcut and go back, and nobody else.
+  Going back exactly undoes a choice.
 - A release succeeds exactly when the player who's up asks for it, at the current step, with a
   throw ready. The prepared throw is rolled from their box, among all that's on the court, and the
   next throw starts from no choices.
