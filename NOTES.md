@@ -1,7 +1,9 @@
 # Notes
 
 ## Open questions about the spec
-None.
+- Should a member be able to stop being someone's usual assistant? For now they can't, short of
+  deleting their account. Stopping assisting has always been about one match, so rule 11 is read that
+  way: someone who stops in one match still comes into that player's next.
 
 ## Rules that must always hold
 1. Nobody but me can release my throw: not my assistant, a teammate or an opponent. Nothing else
@@ -24,6 +26,9 @@ None.
     from the lists.
 15. Only my assistant and I can see or use my shortcuts, or see what I've done with them before I
     release.
+16. Nobody but me can make someone my usual assistant.
+17. Setting or clearing my usual assistant changes no match in which I've already taken my seat.
+18. Being my usual assistant shows someone nothing of a match until I've taken my seat in it.
 
 ## Other rules
 ### Playing
@@ -61,11 +66,16 @@ None.
 - A player and their assistant get the same shortcuts, in the same words.
 
 ### People
-- Any member may invite any other, or name them as an assistant, without asking first.
+- Any member may invite any other, or name them as an assistant or a usual assistant, without
+  asking first. Nobody is told whose usual assistant they are.
 - A name belongs to whoever joined under it first. One with an @ isn't checked as an email address.
 - A player has one assistant at most, who may be anyone else, even an opponent.
 - An assistant can stop at any stage, and may be named again later. They keep their own assistant,
   and someone who only assisted becomes an outsider.
+- A usual assistant who stops assisting, or leaves a match, is still the usual one. If another of
+  their players then accepts a seat in that match, they come back in to assist that player alone.
+- Deleting a usual assistant's account takes them out of the matches that they came into, as it does
+  any assistant. Someone who then joins under that name is nobody's usual assistant.
 - If anyone declines or leaves before play begins, the match is off. After that, the next teammate
   throws for a player who has left, and starts from no choices. A side with no players left forfeits,
   unless the match is already over.
