@@ -645,6 +645,42 @@ test "deleting an account leaves its matches, and takes its name out of them" wi
   })
 }
 
+// Maya, Sam, Tia and Lee.
+fn four_members() -> (TestClient, TestClient, TestClient, TestClient) {
+  (sign_up("maya"), sign_up("sam"), sign_up("tia"), sign_up("Lee"))
+}
+
+fn name_usual(member: TestClient, name: Str) -> Reply { name_assistant(member, "/me", name) }
+
+// The name in a reply about a usual assistant, or none if it's null.
+fn name_in(reply: Reply) -> Text? {
+  expect reply.status() == 200
+  if reply.json_at("name") == "null" { none } else { reply.text_at("name") }
+}
+
+fn usual_of(member: TestClient) -> Text? { name_in(member.get("/me/assistant")) }
+
+test "a member names, replaces and clears their usual assistant, which outlasts a restart"
+    with scenarios {
+  with_server(() => {
+    (maya, _, _, lee) = four_members()
+    expect usual_of(maya) is none and name_in(maya.delete("/me/assistant")) is none
+    expect name_in(name_usual(maya, "lee")) == "Lee"
+    expect is_refused(name_usual(maya, "zed"), 400, "unknown_name")
+    expect is_refused(name_usual(maya, each("maya", "MAYA")), 400, "own_assistant")
+    kill()
+    start([])
+    expect usual_of(maya) == "Lee" and usual_of(lee) is none
+
+    expect anonymous().get("/me/assistant").status() == 401
+    expect name_usual(anonymous(), "lee").status() == 401
+    expect anonymous().delete("/me/assistant").status() == 401
+
+    expect name_in(name_usual(maya, "tia")) == "tia" and usual_of(maya) == "tia"
+    expect name_in(maya.delete("/me/assistant")) is none and usual_of(maya) is none
+  })
+}
+
 test "an outsider can't tell that a match exists" with scenarios {
   set_time_limit(5m)
   two_worlds.run(with_server, worlds => {
@@ -782,6 +818,7 @@ fn set_up_customer(name: Str) -> Customer {
   // It also has to see a shortcut that works.
   expect host.post("{path}/choose", choice(step_of(host, path), 1)).status() == 200
   _ = press(helper, path, "left")
+  expect name_usual(host, "{name}-helper").status() == 200
   Customer {
     people: [host, rival, helper],
     refused: [(helper, "POST /matches/:id/release")],
@@ -796,6 +833,7 @@ test "no route lets an outsider see or change a match" with scenarios {
   access_test.run(with_server, set_up_customer, [
     :shared("POST /matches"),
     :shared_input("PUT /matches/:id/assistant", "name"),
+    :shared_input("PUT /me/assistant", "name"),
   ])
 }
 
@@ -840,6 +878,8 @@ test "a write that's repeated under its key is done once, and its reply isn't ke
       ("POST", "{unanswered}/accept", ""),
       ("PUT", "{path}/assistant", `{"name":"bo"}`),
       ("DELETE", "{path}/assistant", ""),
+      ("PUT", "/me/assistant", `{"name":"bo"}`),
+      ("DELETE", "/me/assistant", ""),
       ("POST", "{path}/back", at_step(ready)),
       ("POST", "{path}/choose", choice(ready + 1, 1)),
       ("POST", "{path}/shortcut", shortcut(ready + 2, "left")),
@@ -893,6 +933,7 @@ test "a member with an @ in their name can host, be invited and assist" with sce
     path = invite(ann, ["ann"], [name])
     expect member.post("{path}/accept", "").text_at("stage") == "playing"
     expect name_assistant(ann, path, name).text_at("players.0.assistant") == name
+    expect name_in(name_usual(ann, name)) == name and usual_of(ann) == name
   })
 }
 

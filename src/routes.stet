@@ -24,6 +24,10 @@ pub fn add_routes(edit router: http.Router<Text>) {
   router.write("POST /matches/:id/shortcut", take_shortcut)
   router.write("POST /matches/:id/back", go_back)
   add_release_route(edit router)
+
+  router.read("GET /me/assistant", show_usual_assistant)
+  router.write("PUT /me/assistant", name_usual_assistant)
+  router.write("DELETE /me/assistant", clear_usual_assistant)
 }
 
 // src/main.stet lets only this function throw, so add no other route here.
@@ -101,6 +105,33 @@ fn name_assistant(
 
 fn dismiss_assistant(caller: SignedIn<Text>, request: Request, id: Str) -> Response {
   act(caller, request, id, (contest, tx) => contest.set_assistant(tx.user_id, none))
+}
+
+data UsualAssistant { name: Text? }
+UsualAssistant is Json { writes_null = true }
+
+fn show_usual_assistant(caller: SignedIn<Text>) -> UsualAssistant {
+  UsualAssistant { name: database.state().usual_assistant_of(caller.id, database.members())?.name }
+}
+
+fn name_usual_assistant(caller: SignedIn<Text>, request: Request, new: NewAssistant) -> Response {
+  change_usual_assistant(caller, request, new.name)
+}
+
+fn clear_usual_assistant(caller: SignedIn<Text>, request: Request) -> Response {
+  change_usual_assistant(caller, request, none)
+}
+
+fn change_usual_assistant(caller: SignedIn<Text>, request: Request, name: Str?) -> Response {
+  database.write(request, caller, (state, tx) => {
+    {
+      assistant = name.map(wanted => find_person(tx, wanted))
+      state.set_usual_assistant(tx, assistant)
+      http.json_of(200, UsualAssistant { name: assistant?.name })
+    } catch refusal {
+      fail to_error(refusal)
+    }
+  })
 }
 
 // The reply has no visit, since the caller may now be an outsider.

@@ -1,11 +1,12 @@
 // The stored data, and the rules that every change to it has to follow.
 import error
 import server/http { SignedIn }
+import server/members { Members }
 import server/saved_state { Tx }
 import server/store
 import ./drafts { Draft }
 import ./games { Game }
-import ./matches { Match, Role, Seat }
+import ./matches { Match, Person, Refusal, Role, Seat }
 
 pub data MatchIndexes { person: store.Index<Text>, role: store.Index<(Text, Text)> }
 
@@ -26,8 +27,13 @@ pub MatchIndexes is store.Indexes<Text, Match> {
   }
 }
 
-// The table is private, so a handler can only reach a match through the functions below.
-pub type State { matches: store.Table<Text, Match, store.InMemory, MatchIndexes> = store.Table() }
+// The tables are private, so a handler can only reach them through the functions below.
+// `usual_assistants` has the assistant's id under the player's.
+pub type State {
+  matches: store.Table<Text, Match, store.InMemory, MatchIndexes> = store.Table(),
+  usual_assistants: store.Table<Text, Text> = store.Table(),
+}
+
 pub State is store.Tables
 
 pub const database = saved_state.Database<State>.new()
@@ -36,7 +42,8 @@ pub State is saved_state.Stored {
   keeps_members = true
 
   fn rules(before: State, after: State, edit tx: Tx) {
-    State { matches } = after  // A new table won't compile until it's listed here.
+    // A new table won't compile until it's listed here.
+    State { matches, usual_assistants } = after
 
     only_insiders = matches.all_changes(before.matches, (_, was, now) => {
       (was else now) is some(contest) and contest.includes(tx.user_id)
@@ -153,6 +160,22 @@ pub State is saved_state.Stored {
       tx.keeps_rule("a match is kept until its last player leaves", only_the_last_player)
     proved require kept_only_the_last_player
 
+    only_own_usual = usual_assistants.all_changes(before.usual_assistants, (player_id, _, now) => {
+      player_id == tx.user_id and now != tx.user_id
+    })
+
+    kept_only_own_usual = tx.keeps_rule(
+      "only a member can choose their usual assistant, who is someone else",
+      only_own_usual,
+    )
+    proved require kept_only_own_usual
+
+    not_both = usual_assistants.all_changes(before.usual_assistants, (_, _, _) => false)
+      or matches.all_changes(before.matches, (_, _, _) => false)
+
+    kept_not_both = tx.keeps_rule("a usual assistant and a match never change together", not_both)
+    proved require kept_not_both
+
     // Invitations don't count, or others could use up someone's room.
     playing = matches.count_by(it => it.role, (tx.user_id, Role.player.name))
     tx.guard_rule(
@@ -238,11 +261,25 @@ pub fn State.leave_match(edit self, tx: Tx, id: Str) {
   }
 }
 
+// A deleted account is gone from `members` at once, but its rows here are only removed later.
+pub fn State.usual_assistant_of(self, player_id: Str, everyone: Members) -> Person? {
+  member = try everyone.get(try @usual_assistants.get(player_id))
+  Person { id: member.id, name: member.name }
+}
+
+// The caller chooses their own usual assistant, or none.
+pub fn State.set_usual_assistant(edit self, tx: Tx, assistant: Person?) {
+  person = assistant else return @usual_assistants.remove(tx.user_id)
+  if person.id == tx.user_id { fail Refusal.own_assistant }
+  @usual_assistants.put(tx.user_id, person.id)
+}
+
 // Takes a removed member out of one of their matches, and returns false if there's none left. The
 // library calls it as that member until then, so no change is large however often they were
 // invited.
 pub fn State.remove_member(edit self, edit tx: Tx, _member_id: Str) -> Bool {
-  State { matches: _ } = self  // A new table won't compile until it's listed here.
+  // A new table won't compile until it's listed here.
+  State { matches: _, usual_assistants: _ } = self
   [id] = @matches.all_with_key(it => it.person, tx.user_id).limit(1).keys() else return false
   @leave_match(tx, id)
   true

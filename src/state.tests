@@ -9,14 +9,19 @@ fn person(name: Str) -> Person { Person { id: name, name } }
 
 fn invitation() -> Match { Match("ann", [person("ann")], [person("bo")], 1) }
 
+fn keeps_rules(user_id: Str, before: State, after: State) -> Bool {
+  var tx = saved_state.fake_tx(user_id, Moment.epoch())
+  saved_state.run_rules(before, after, edit tx)
+  tx.broken_rule is none
+}
+
 // Returns whether the rules let this user turn `was` into `now`.
 fn is_allowed(user_id: Str, was: Match?, now: Match?) -> Bool {
-  var before = State {}, tx = saved_state.fake_tx(user_id, Moment.epoch())
+  var before = State {}
   if was is some(contest) { before.matches.put("m", contest) }
   var after = copy before
   if now is some(contest) { after.matches.put("m", contest) } else { after.matches.remove("m") }
-  saved_state.run_rules(before, after, edit tx)
-  tx.broken_rule is none
+  keeps_rules(user_id, before, after)
 }
 
 test "only the people in a match can change it" {
@@ -163,6 +168,33 @@ test "a prepared throw never passes to another player" {
 test "a match is kept until its last player leaves" {
   expect is_allowed("ann", invitation(), none)
   expect not is_allowed("bo", invitation(), none) and not is_allowed("ann", assisted(), none)
+}
+
+// Who may change Ann's usual assistant from `was` to `now`.
+fn may_change_anns_usual(was: Str?, now: Str?) -> List<Text> {
+  var before = State {}
+  if was is some(id) { before.usual_assistants.put("ann", id) }
+  var after = copy before
+  after.usual_assistants.remove("ann")
+  if now is some(id) { after.usual_assistants.put("ann", id) }
+  everyone.filter(user_id => keeps_rules(user_id, before, after))
+}
+
+test may_change_anns_usual {
+  none, "ada" => ["ann"]
+  "ada", "bo" => ["ann"]
+  "ada", none => ["ann"]
+  none, "ann" => []
+}
+
+test "a usual assistant and a match never change together" {
+  var before = State {}
+  before.matches.put("m", assisted())
+  var after = copy before
+  after.matches.put("m", with_seat(assisted(), 0, :taken(person("ann"), person("eve"))))
+  expect keeps_rules("ann", before, after)
+  after.usual_assistants.put("ann", "eve")
+  expect not keeps_rules("ann", before, after)
 }
 
 test "a removed member leaves every match, however many they were invited to" {
