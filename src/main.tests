@@ -681,6 +681,34 @@ test "a member names, replaces and clears their usual assistant, which outlasts 
   })
 }
 
+test "deleting either account clears a usual assistant" with scenarios {
+  with_server(() => {
+    (maya, sam, tia, lee) = four_members()
+    for (member, name) in [(maya, "lee"), (sam, "lee"), (lee, "tia"), (tia, "sam")] {
+      expect name_usual(member, name).status() == 200
+    }
+
+    expect lee.delete("/me").status() == 204
+    expect usual_of(maya) is none and usual_of(sam) is none and usual_of(tia) == "sam"
+    expect becomes_true(1m, () => stored_rows("usual_assistants").size == 1)
+    expect usual_of(sign_up("lee")) is none and usual_of(maya) is none and usual_of(tia) == "sam"
+  })
+}
+
+test "someone who's named as they delete their account isn't left as a usual assistant"
+    with scenarios {
+  with_server(() => {
+    (maya, lee) = (sign_up("maya"), sign_up("Lee"))
+    (named, deleted) = simulate(
+      only: [],
+      () => tasks.all(() => name_usual(maya, "lee").status(), () => lee.delete("/me").status()),
+    )
+
+    expect deleted == 204 and named is 200 | 400 and usual_of(maya) is none
+    expect becomes_true(1m, () => stored_rows("usual_assistants").is_empty())
+  })
+}
+
 test "an outsider can't tell that a match exists" with scenarios {
   set_time_limit(5m)
   two_worlds.run(with_server, worlds => {

@@ -27,11 +27,17 @@ pub MatchIndexes is store.Indexes<Text, Match> {
   }
 }
 
+pub data UsualIndexes { assistant: store.Index<Text> }
+
+pub UsualIndexes is store.Indexes<Text, Text> {
+  fn add_keys(edit self, _player_id: Text, assistant_id: Text) { @assistant.add(assistant_id) }
+}
+
 // The tables are private, so a handler can only reach them through the functions below.
 // `usual_assistants` has the assistant's id under the player's.
 pub type State {
   matches: store.Table<Text, Match, store.InMemory, MatchIndexes> = store.Table(),
-  usual_assistants: store.Table<Text, Text> = store.Table(),
+  usual_assistants: store.Table<Text, Text, store.InMemory, UsualIndexes> = store.Table(),
 }
 
 pub State is store.Tables
@@ -160,8 +166,9 @@ pub State is saved_state.Stored {
       tx.keeps_rule("a match is kept until its last player leaves", only_the_last_player)
     proved require kept_only_the_last_player
 
-    only_own_usual = usual_assistants.all_changes(before.usual_assistants, (player_id, _, now) => {
-      player_id == tx.user_id and now != tx.user_id
+    // An assistant clears it by deleting their account.
+    only_own_usual = usual_assistants.all_changes(before.usual_assistants, (id, was, now) => {
+      if id == tx.user_id { now != id } else { was == tx.user_id and now is none }
     })
 
     kept_only_own_usual = tx.keeps_rule(
@@ -274,14 +281,22 @@ pub fn State.set_usual_assistant(edit self, tx: Tx, assistant: Person?) {
   @usual_assistants.put(tx.user_id, person.id)
 }
 
-// Takes a removed member out of one of their matches, and returns false if there's none left. The
-// library calls it as that member until then, so no change is large however often they were
-// invited.
+// Takes a removed member out of one row, and returns false if there's none left. The library calls
+// it as that member until then, so no change is large however often they were invited or named.
 pub fn State.remove_member(edit self, edit tx: Tx, _member_id: Str) -> Bool {
   // A new table won't compile until it's listed here.
   State { matches: _, usual_assistants: _ } = self
-  [id] = @matches.all_with_key(it => it.person, tx.user_id).limit(1).keys() else return false
-  @leave_match(tx, id)
+
+  if @matches.all_with_key(it => it.person, tx.user_id).limit(1).keys() is [id] {
+    @leave_match(tx, id)
+  } else if @usual_assistants.all_with_key(it => it.assistant, tx.user_id).limit(1).keys() is [id] {
+    @usual_assistants.remove(id)
+  } else if @usual_assistants.has(tx.user_id) {
+    @usual_assistants.remove(tx.user_id)
+  } else {
+    return false
+  }
+
   true
 }
 

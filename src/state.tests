@@ -183,7 +183,7 @@ fn may_change_anns_usual(was: Str?, now: Str?) -> List<Text> {
 test may_change_anns_usual {
   none, "ada" => ["ann"]
   "ada", "bo" => ["ann"]
-  "ada", none => ["ann"]
+  "ada", none => ["ann", "ada"]
   none, "ann" => []
 }
 
@@ -203,4 +203,12 @@ test "a removed member leaves every match, however many they were invited to" {
   while state.remove_member(edit tx, "bo") {}
   expect state.matches.size() == 450
   expect state.matches.all().values().all(contest => not contest.includes("bo"))
+}
+
+test "a removed member has no usual assistant and is nobody's, however many named them" {
+  var state = State {}, tx = saved_state.fake_tx("bo", Moment.epoch())
+  for number in 0..450 { state.usual_assistants.put("{number}", "bo") }
+  for player_id in ["ann", "bo"] { state.usual_assistants.put(player_id, "ada") }
+  while state.remove_member(edit tx, "bo") {}
+  expect state.usual_assistants.all().keys() == ["ann"]
 }
