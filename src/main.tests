@@ -681,6 +681,96 @@ test "a member names, replaces and clears their usual assistant, which outlasts 
   })
 }
 
+// The assistant of the player in this seat, counting from the left.
+fn assistant_in(visit: Reply, seat: Int) -> Text? {
+  field = "players.{seat}.assistant"
+  if visit.json_at(field) == "null" { none } else { visit.text_at(field) }
+}
+
+fn against_sam(maya: TestClient) -> Text { invite(maya, ["maya"], ["sam"]) }
+
+test "a host's usual assistant comes in at once, and prepares a throw but can't release it"
+    with scenarios {
+  with_server(() => {
+    (maya, sam, _, lee) = four_members()
+    _ = name_usual(maya, "lee")
+    created = maya.post("/matches", sides(["maya"], ["sam"]))
+    expect created.status() == 201 and assistant_in(created, 0) == "Lee"
+    expect lee.get("/matches?role=assistant").text_at("matches.0.id") == created.text_at("id")
+
+    path = "/matches/{created.text_at("id")}"
+    expect assistant_in(sam.post("{path}/accept", ""), 1) is none
+    expect prepare(lee, path, straight) == 7
+    expect is_refused(lee.post("{path}/release", at_step(7)), 403, "only_the_player")
+    expect maya.post("{path}/release", at_step(7)).int_at("recent_throws.size") == 1
+  })
+}
+
+test "a guest brings whoever is their usual assistant when they accept" with scenarios {
+  with_server(() => {
+    (maya, sam, _, lee) = four_members()
+    _ = name_usual(maya, "lee")
+    path = invite(sam, ["sam"], ["maya"])
+    expect lee.get(path).status() == 404 and lee.get("/matches").int_at("matches.size") == 0
+
+    _ = name_usual(maya, "tia")
+    expect assistant_in(maya.post("{path}/accept", ""), 1) == "tia"
+    expect lee.get(path).status() == 404
+  })
+}
+
+test "naming or clearing a usual assistant changes only the matches to come" with scenarios {
+  with_server(() => {
+    (maya, sam, _, _) = four_members()
+    first = against_sam(maya)
+    expect sam.post("{first}/accept", "").status() == 200
+    _ = name_usual(maya, "lee")
+    second = against_sam(maya)
+    expect assistant_in(maya.get(first), 0) is none and assistant_in(maya.get(second), 0) == "Lee"
+
+    _ = maya.delete("/me/assistant")
+    third = against_sam(maya)
+    expect assistant_in(maya.get(second), 0) == "Lee" and assistant_in(maya.get(third), 0) is none
+  })
+}
+
+test "a usual assistant comes in for a teammate, and for an opponent only if they're named by hand"
+    with scenarios {
+  with_server(() => {
+    (maya, sam, _, _) = four_members()
+    for member in [maya, sam] { _ = name_usual(member, "lee") }
+    path = invite(maya, ["maya", "tia"], ["sam", "lee"])
+    expect assistant_in(maya.get(path), 0) is none
+    expect assistant_in(sam.post("{path}/accept", ""), 1) == "Lee"
+    expect usual_of(maya) == "Lee" and assistant_in(name_assistant(maya, path, "lee"), 0) == "Lee"
+  })
+}
+
+test "naming or dismissing an assistant in a match changes that match alone" with scenarios {
+  with_server(() => {
+    (maya, _, _, _) = four_members()
+    _ = name_usual(maya, "lee")
+    (first, second) = (against_sam(maya), against_sam(maya))
+    expect assistant_in(maya.delete("{first}/assistant"), 0) is none
+    expect assistant_in(maya.get(second), 0) == "Lee"
+    expect assistant_in(name_assistant(maya, second, "tia"), 0) == "tia"
+    expect usual_of(maya) == "Lee" and assistant_in(maya.get(against_sam(maya)), 0) == "Lee"
+  })
+}
+
+test "someone who joins under a deleted usual assistant's name doesn't come in" with scenarios {
+  with_server(() => {
+    (maya, _, _, lee) = four_members()
+    _ = name_usual(maya, "lee")
+    expect lee.delete("/me").status() == 204
+    newcomer = sign_up("lee")
+    expect usual_of(maya) is none
+
+    path = against_sam(maya)
+    expect assistant_in(maya.get(path), 0) is none and newcomer.get(path).status() == 404
+  })
+}
+
 test "deleting either account clears a usual assistant" with scenarios {
   with_server(() => {
     (maya, sam, tia, lee) = four_members()

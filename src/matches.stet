@@ -76,8 +76,14 @@ pub table Refusal | status: u16 | message: Literal {
   only_the_player | 403         | "An assistant can prepare a throw, but only the player can release it."
 }
 
-// The host takes a seat at once, and everyone else is invited.
-pub fn Match.new(host_id: Str, red: [Person], blue: [Person], end_count: EndCount) -> Match {
+// The host takes a seat at once, with their `usual` assistant, and everyone else is invited.
+pub fn Match.new(
+  host_id: Str,
+  red: [Person],
+  blue: [Person],
+  end_count: EndCount,
+  usual: Person? = none,
+) -> Match {
   claim if succeeds {
     result.game == Game(end_count) and result.draft.is_empty() and result.seats.size == 2 * red.size
   }
@@ -86,7 +92,10 @@ pub fn Match.new(host_id: Str, red: [Person], blue: [Person], end_count: EndCoun
   claim if succeeds {
     every at, seat in result.seats {
       person = if at % 2 == 0 { red[at / 2] } else { blue[at / 2] }
-      seat == if person.id == host_id { Seat.taken(person, none) } else { Seat.invited(person) }
+      opponents = if at % 2 == 0 { blue } else { red }
+      assistant = if any opponent in opponents { opponent.id == usual?.id } { none } else { usual }
+      seat
+        == if person.id == host_id { Seat.taken(person, assistant) } else { Seat.invited(person) }
     }
   }
 
@@ -98,14 +107,9 @@ pub fn Match.new(host_id: Str, red: [Person], blue: [Person], end_count: EndCoun
   if ids.size != people.size { fail Refusal.named_twice }
   if not ids.has(host_id) { fail Refusal.host_not_named }
 
-  Match {
-    seats: people.map(person => if person.id == host_id {
-      Seat.taken(person, none)
-    } else {
-      Seat.invited(person)
-    }),
-    game: Game(end_count),
-  }
+  var contest = Match { seats: people.map(person => Seat.invited(person)), game: Game(end_count) }
+  contest.accept(host_id, usual)
+  contest
 }
 
 pub type Role = player | invited | assistant
@@ -191,7 +195,18 @@ pub fn Match.winner(self) -> Side? {
   }
 }
 
-pub fn Match.accept(edit self, id: Str) {
+// Whether this person is named on the other side from that seat, whether or not they've accepted.
+pub fn Match.opposes(self, id: Str, seat: Size) -> Bool {
+  // The store's rules call this too, so only this claim would notice a slip in it.
+  claim result == any at, other in @seats { at % 2 != seat % 2 and other.person()?.id == id }
+
+  any at in 0..@seats.size {
+    ends.side_at(at) != ends.side_at(seat) and @seats[at].person()?.id == id
+  }
+}
+
+// The guest's `usual` assistant comes in with them, unless that's an opponent.
+pub fn Match.accept(edit self, id: Str, usual: Person? = none) {
   claim succeeds
     == ((old self).stage() == :inviting
       and any seat in old @seats { seat is :invited(guest) and guest.id == id })
@@ -202,15 +217,26 @@ pub fn Match.accept(edit self, id: Str) {
   // The guest takes their own seat, and no other seat changes.
   claim if succeeds {
     every at, seat in old @seats {
+      assistant = if usual is some(person) and (old self).opposes(person.id, at) {
+        none
+      } else {
+        usual
+      }
+
       @seats[at]
-        == if seat is :invited(guest) and guest.id == id { Seat.taken(guest, none) } else { seat }
+        == if seat is :invited(guest) and guest.id == id {
+          Seat.taken(guest, assistant)
+        } else {
+          seat
+        }
     }
   }
 
   if @stage() != :inviting { fail Refusal.not_invited }
-  for edit seat in @seats {
-    if seat is :invited(person) and person.id == id {
-      seat = :taken(person, none)
+  for at in 0..@seats.size {
+    if @seats[at] is :invited(guest) and guest.id == id {
+      is_opponent = usual is some(person) and @opposes(person.id, at)
+      @seats[at] = :taken(guest, if is_opponent { none } else { usual })
       return
     }
   }

@@ -28,6 +28,21 @@ test "play begins once everyone has accepted" {
   expect pairs.accept(each("bo", "eve")) fails :not_invited
 }
 
+test "a usual assistant comes in with a host or a guest, unless they're on the other side" {
+  (player, name) = (each("a", "b", "e", "f"), each("c", "d", "ada"))
+  usual = Person { id: name, name }
+  host = each(player, "c", "d")
+  var teams =
+    Match(host, people("a c e"), people("b d f"), 1, if host == player { usual } else { none })
+  if host != player { teams.accept(player, usual) }
+
+  is_opponent = (player, name) is ("a" | "e", "d") | ("b" | "f", "c")
+  for seat in teams.seats {
+    expect seat.assistant()
+      == if seat.person()?.id == player and not is_opponent { some(usual) } else { none }
+  }
+}
+
 // A match that everyone has accepted. The sides' names are separated by spaces.
 pub fn started(red: Str, blue: Str, end_count: EndCount = 1) -> Match {
   everyone = people(red) + people(blue)

@@ -6,7 +6,7 @@ part of routes
 pub type MatchRequest = visit | leave | act(Action)
 
 pub type Action =
-  | accept
+  | accept(usual: Person?)
   | set_assistant(Person?)
   | stop_assisting
   | choose(step: Int, option: Int)
@@ -16,7 +16,7 @@ pub type Action =
 
 fn perform(edit contest: Match, user_id: Str, action: Action) {
   match action {
-    :accept => contest.accept(user_id)
+    :accept(usual) => contest.accept(user_id, usual)
     :set_assistant(person) => contest.set_assistant(user_id, person)
     :stop_assisting => contest.stop_assisting(user_id)
     :choose(step, option) => contest.choose(user_id, step, option)

@@ -42,7 +42,7 @@ fn create(caller: SignedIn<Text>, request: Request, new: NewMatch) -> Response {
     contest = {
       red = new.red.map(name => find_person(tx, name))
       blue = new.blue.map(name => find_person(tx, name))
-      Match(tx.user_id, red, blue, new.ends)
+      Match(tx.user_id, red, blue, new.ends, state.usual_assistant_of(tx.user_id, tx.members))
     } catch refusal {
       fail to_error(refusal)
     }
@@ -77,7 +77,11 @@ fn visit_to(state: State, caller: SignedIn<Text>, id: Str) -> Visit {
 }
 
 fn accept(caller: SignedIn<Text>, request: Request, id: Str) -> Response {
-  act(caller, request, id, (contest, tx) => contest.accept(tx.user_id))
+  database.write(request, caller, (state, tx) => {
+    usual = state.usual_assistant_of(tx.user_id, tx.members)
+    seen = visit_after(edit state, tx, id, (contest, _) => contest.accept(tx.user_id, usual))
+    http.json_of(200, seen)
+  })
 }
 
 fn leave(caller: SignedIn<Text>, request: Request, id: Str) -> Response {

@@ -81,13 +81,32 @@ pub State is saved_state.Stored {
       contest.game == Game(contest.game.end_count)
         and contest.draft == Draft()
         and contest.seats.all(seat => {
-          seat is :invited(_) or (seat is :taken(host, none) and host.id == tx.user_id)
+          seat is :invited(_) or (seat is :taken(host, _) and host.id == tx.user_id)
         })
     })
 
     kept_starts_fresh =
       tx.keeps_rule("a new match is unplayed, and seats only its host", starts_fresh)
     proved require kept_starts_fresh
+
+    only_usual_comes_in = matches.all_changes(before.matches, (_, was, now) => {
+      contest = now else return true
+      every at, seat in contest.seats {
+        was_seated = was is some(earlier) and earlier.seats.get(at) is some(:taken(_, _))
+        match seat {
+          :taken(player, some(assistant)) if not was_seated => before.usual_assistants.get(
+            player.id
+          ) == assistant.id and not contest.opposes(assistant.id, at)
+          else => true
+        }
+      }
+    })
+
+    kept_only_usual_comes_in = tx.keeps_rule(
+      "a player starts with no assistant but their usual one, and never an opponent",
+      only_usual_comes_in,
+    )
+    proved require kept_only_usual_comes_in
 
     only_the_player_throws = matches.all_changes(before.matches, (_, was, now) => {
       (some(earlier), some(later)) = (was, now) else return true

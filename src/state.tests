@@ -187,6 +187,26 @@ test may_change_anns_usual {
   none, "ann" => []
 }
 
+test "a player starts with no assistant but their usual one, and never an opponent" {
+  invited = Match("ann", [person("ann"), person("cy")], [person("bo"), person("di")], 1)
+  (usual, brought) = (each("ada", "cy", "di"), each("ada", "cy", "di"))
+  (player, at, opponent) = each(("ann", 0, "di"), ("bo", 1, "cy"))
+
+  var before = State {}
+  before.usual_assistants.put(player, usual)
+  if player == "bo" { before.matches.put("m", invited) }
+  var after = copy before
+  after.matches.put("m", with_seat(invited, at, :taken(person(player), person(brought))))
+  expect keeps_rules(player, before, after) == (brought == usual and brought != opponent)
+}
+
+test "a player with no usual assistant starts with none" {
+  expect allowed_for(none, with_seat(invitation(), 0, :taken(person("ann"), person("ada"))))
+    .is_empty()
+  expect allowed_for(invitation(), with_seat(invitation(), 1, :taken(person("bo"), person("ada"))))
+    .is_empty()
+}
+
 test "a usual assistant and a match never change together" {
   var before = State {}
   before.matches.put("m", assisted())
