@@ -758,6 +758,69 @@ test "naming or dismissing an assistant in a match changes that match alone" wit
   })
 }
 
+test "a usual assistant who stops or leaves is out of that match alone" with scenarios {
+  with_server(() => {
+    (maya, sam, _, lee) = four_members()
+    _ = name_usual(maya, "lee")
+    path = against_sam(maya)
+    expect lee.post("{path}/{each("stop-assisting", "leave")}", "").status() == 204
+
+    // Nothing that she does about her usual assistant brings him back, and nor does a second
+    // accept.
+    expect usual_of(maya) == "Lee" and name_usual(maya, "lee").status() == 200
+    expect is_refused(maya.post("{path}/accept", ""), 409, "not_invited")
+    expect lee.get(path).status() == 404
+
+    _ = name_usual(sam, "lee")
+    begun = sam.post("{path}/accept", "")
+    expect assistant_in(begun, 0) is none and assistant_in(begun, 1) == "Lee"
+    expect lee.get(path).json_at("menu") == "null"
+    expect assistant_in(maya.get(against_sam(maya)), 0) == "Lee"
+  })
+}
+
+test "a guest who replaces their usual assistant as they accept brings just one of the two"
+    with scenarios {
+  with_server(() => {
+    (maya, sam, tia, lee) = four_members()
+    _ = name_usual(maya, "lee")
+    path = invite(sam, ["sam"], ["maya"])
+    (named, brought) = simulate(
+      only: [],
+      () => tasks.all(
+        () => name_in(name_usual(maya, "tia")),
+        () => assistant_in(maya.post("{path}/accept", ""), 1),
+      ),
+    )
+
+    expect named == "tia" and usual_of(maya) == "tia" and assistant_in(maya.get(path), 1) == brought
+    expect (brought, lee.get(path).status(), tia.get(path).status()) is (some("Lee"), 200, 404)
+      | (some("tia"), 404, 200)
+  })
+}
+
+test "a usual assistant who deletes their account as seats are taken isn't left in a match"
+    with scenarios {
+  with_server(() => {
+    (maya, sam, _, lee) = four_members()
+    _ = name_usual(maya, "lee")
+    path = invite(sam, ["sam"], ["maya"])
+    statuses = simulate(
+      only: [],
+      () => tasks.all(
+        () => lee.delete("/me").status(),
+        () => tasks.all(
+          () => maya.post("/matches", sides(["maya"], ["sam"])).status(),
+          () => maya.post("{path}/accept", "").status(),
+        ),
+      ),
+    )
+
+    expect statuses == (204, (201, 200))
+    expect becomes_true(1m, () => not maya.get("/matches").body.contains(`"Lee"`))
+  })
+}
+
 test "someone who joins under a deleted usual assistant's name doesn't come in" with scenarios {
   with_server(() => {
     (maya, _, _, lee) = four_members()
@@ -823,6 +886,28 @@ test "an outsider can't tell that a match exists" with scenarios {
       "/matches?role=player",
       "/matches?role=invited",
     ])
+  })
+}
+
+test "a usual assistant can't tell of a match in which their player has taken no seat"
+    with scenarios {
+  set_time_limit(5m)
+  two_worlds.run(with_server, worlds => {
+    ((maya, sam, _, lee), bo) = (four_members(), sign_up("bo"))
+    expect name_usual(maya, "lee").status() == 200
+    open = worlds.secretly(owner: sam, outsiders: [lee], () => {
+      declined = invite(sam, ["sam"], ["maya"])
+      called_off = invite(sam, ["sam", "tia"], ["maya", "bo"])
+      expect maya.post("{declined}/leave", "").status() == 204
+      expect bo.post("{called_off}/leave", "").status() == 204
+      expect is_refused(maya.post("{called_off}/accept", ""), 409, "not_invited")
+      sam.post("/matches", sides(["sam"], ["maya"]))
+    })
+
+    path = "/matches/{open.text_at("id")}"
+    press_everything([lee], path, [0])
+    for action in ["accept", "stop-assisting"] { _ = lee.post("{path}/{action}", "") }
+    worlds.also_get(["/matches?role=assistant", "/matches?role=invited"])
   })
 }
 

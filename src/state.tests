@@ -217,6 +217,12 @@ test "a usual assistant and a match never change together" {
   expect not keeps_rules("ann", before, after)
 }
 
+test "a deleted account is nobody's usual assistant, even before its rows are removed" {
+  var state = State {}
+  state.usual_assistants.put("ann", "ada")
+  expect state.usual_assistant_of("ann", saved_state.fake_tx("ann", Moment.epoch()).members) is none
+}
+
 test "a removed member leaves every match, however many they were invited to" {
   var state = State {}, tx = saved_state.fake_tx("bo", Moment.epoch())
   for number in 0..450 { state.matches.put("{number}", invitation()) }

@@ -15,6 +15,7 @@ data Page is Json { matches: List<Listed> }
 data Shortcut is Json { name: Text, label: Text }
 data Menu is Json { step: Int, question: Text, shortcuts: List<Shortcut> }
 data Visit is Json { menu: Menu }
+data Usual is Json { name: Text? }
 
 fn log_in_as_maya() -> web.Client {
   url = settings.url("URL") else panic("URL isn't set")
@@ -48,6 +49,13 @@ fn carry_on(maya: web.Client) {
   }
 }
 
+// That build had no usual assistants either.
+fn name_usual_assistant(maya: web.Client) {
+  if maya.get_json<Usual>("/me/assistant").name is not none { panic("she started with one") }
+  _ = maya.send("/me/assistant", web.Request { method: "PUT", body: :json(`{"name":"sam"}`) })
+  if maya.get_json<Usual>("/me/assistant").name != "sam" { panic("she couldn't name one") }
+}
+
 fn main() {
   io.make_folders("data")
   for (name, bytes) in old_data { io.save("data/{name}", bytes) }
@@ -57,6 +65,8 @@ fn main() {
   :started(server) = exec.start(program, options) else panic("the server didn't start")
   if Exec.stream(server, :output)?.next() is none { panic("the server didn't start") }
 
-  carry_on(log_in_as_maya())
+  maya = log_in_as_maya()
+  carry_on(maya)
+  name_usual_assistant(maya)
   if exec.stop(server, :term, 10s) is not :exited(0) { panic("the server didn't stop cleanly") }
 }
