@@ -99,6 +99,15 @@ pub fn Match.new(
     }
   }
 
+  // No opponent is let in on the host's throws unasked.
+  claim if succeeds {
+    every at, seat in result.seats {
+      if seat is :taken(player, some(assistant)) {
+        player.id == host_id and usual == assistant and not result.opposes(assistant.id, at)
+      }
+    }
+  }
+
   if red.size != blue.size or not (1 <= red.size <= 3) { fail Refusal.uneven_sides }
   var people = List<Person>()
   for rank, person in red { people.extend([person, blue[rank]]) }
@@ -108,6 +117,22 @@ pub fn Match.new(
   if not ids.has(host_id) { fail Refusal.host_not_named }
 
   var contest = Match { seats: people.map(person => Seat.invited(person)), game: Game(end_count) }
+  prove every at, seat in contest.seats {
+    seat == Seat.invited(if at % 2 == 0 { red[at / 2] } else { blue[at / 2] })
+  }
+
+  prove every rank in 0..red.size {
+    contest.seats[2 * rank].person() == red[rank]
+      and contest.seats[2 * rank + 1].person() == blue[rank]
+  }
+
+  prove if usual is some(person) {
+    every at in 0..contest.seats.size {
+      opponents = if at % 2 == 0 { blue } else { red }
+      contest.opposes(person.id, at) == any opponent in opponents { opponent.id == person.id }
+    }
+  }
+
   contest.accept(host_id, usual)
   contest
 }
@@ -232,6 +257,20 @@ pub fn Match.accept(edit self, id: Str, usual: Person? = none) {
     }
   }
 
+  // No opponent is let in on the guest's throws unasked.
+  claim every at, seat in @seats {
+    if seat != (old @seats)[at] and seat is :taken(_, some(assistant)) {
+      usual == assistant and not @opposes(assistant.id, at)
+    }
+  }
+
+  // Nobody else is let in but the assistant whom they bring.
+  claim every other: Text {
+    if @includes(other) {
+      (old self).includes(other) or (succeeds and other == usual?.id)
+    }
+  }
+
   if @stage() != :inviting { fail Refusal.not_invited }
   for at in 0..@seats.size {
     if @seats[at] is :invited(guest) and guest.id == id {
@@ -303,6 +342,7 @@ pub fn Match.stop_assisting(edit self, id: Str) {
 
   // It costs nobody their seat, their turn or the match.
   claim every at, seat in old @seats { @seats[at].person() == seat.person() }
+  claim @fills_no_seat_of(old self)
   claim @stage() == (old self).stage()
     and @seat_up() == (old self).seat_up()
     and @winner() == (old self).winner()
@@ -330,11 +370,20 @@ pub fn Match.leave(edit self, id: Str) {
     @differs_only_in_seats(old self)
   }
 
+  claim if not (old self).is_up(id)
+      and (old self).seat_up() is some(was_up)
+      and @seat_up() is some(now_up) {
+    now_up == was_up
+  }
+
   // No other player loses their seat.
   claim @seats.size == (old @seats).size
   claim every at, seat in old @seats {
     if seat.is_taken() and seat.person()?.id != id { @seats[at].is_taken() }
   }
+
+  // Nor does anyone gain one.
+  claim @fills_no_seat_of(old self)
 
   // Their own seat is given up, and a player whom they assisted is left with no assistant.
   claim every at, seat in old @seats {
@@ -363,6 +412,11 @@ pub fn Match.leave(edit self, id: Str) {
       seat = :taken(player, none)
     }
   }
+}
+
+pub spec fn Match.fills_no_seat_of(self, was: Match) -> Bool {
+  @seats.size == was.seats.size
+    and every at, seat in @seats { was.seats[at].is_taken() or not seat.is_taken() }
 }
 
 spec fn Match.differs_only_in_seats(self, was: Match) -> Bool {

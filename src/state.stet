@@ -89,17 +89,11 @@ pub State is saved_state.Stored {
       tx.keeps_rule("a new match is unplayed, and seats only its host", starts_fresh)
     proved require kept_starts_fresh
 
+    // By the rules above, the only seat that's newly taken is the caller's.
+    usual_id = before.usual_assistants.get(tx.user_id)
     only_usual_comes_in = matches.all_changes(before.matches, (_, was, now) => {
       contest = now else return true
-      every at, seat in contest.seats {
-        was_seated = was is some(earlier) and earlier.seats.get(at) is some(:taken(_, _))
-        match seat {
-          :taken(player, some(assistant)) if not was_seated => before.usual_assistants.get(
-            player.id
-          ) == assistant.id and not contest.opposes(assistant.id, at)
-          else => true
-        }
-      }
+      brings_only(usual_id, was, contest)
     })
 
     kept_only_usual_comes_in = tx.keeps_rule(
@@ -225,6 +219,25 @@ fn may_change_seat(user_id: Str, was: Seat, now: Seat) -> Bool {
   }
 }
 
+// Whether each seat that's newly taken has that assistant or none, and not an opponent.
+fn brings_only(usual_id: Str?, was: Match?, now: Match) -> Bool {
+  claim if was is some(earlier) and now.fills_no_seat_of(earlier) { result }
+  claim result or any at, seat in now.seats {
+    seat is :taken(_, some(assistant))
+      and (assistant.id != usual_id or now.opposes(assistant.id, at))
+      and not (was is some(earlier) and earlier.seats.get(at) == seat)
+  }
+
+  every at, seat in now.seats {
+    was_seated = was is some(earlier) and at < earlier.seats.size and earlier.seats[at].is_taken()
+    if not was_seated and seat is :taken(_, some(assistant)) {
+      assistant.id == usual_id and not now.opposes(assistant.id, at)
+    } else {
+      true
+    }
+  }
+}
+
 // The throw has to be complete before the change begins, so the last choice can't also release it.
 fn uses_up_ready_throw(earlier: Match, later: Match) -> Bool {
   earlier.draft.throw() is some(throw)
@@ -289,12 +302,31 @@ pub fn State.leave_match(edit self, tx: Tx, id: Str) {
 
 // A deleted account is gone from `members` at once, but its rows here are only removed later.
 pub fn State.usual_assistant_of(self, player_id: Str, everyone: Members) -> Person? {
-  member = try everyone.get(try @usual_assistants.get(player_id))
-  Person { id: member.id, name: member.name }
+  claim if @usual_assistants.row(player_id) is some(id) and everyone.get(id) is some(member) {
+    result == Person { id, name: member.name }
+  } else {
+    result is none
+  }
+
+  id = try @usual_assistants.get(player_id)
+  member = try everyone.get(id)
+  Person { id, name: member.name }
 }
 
 // The caller chooses their own usual assistant, or none.
 pub fn State.set_usual_assistant(edit self, tx: Tx, assistant: Person?) {
+  claim succeeds == (assistant?.id != tx.user_id)
+  claim succeeds or fails :own_assistant
+  claim every id: Text {
+    @usual_assistants.row(id)
+      == if succeeds and id == tx.user_id { assistant?.id } else { (old @usual_assistants).row(id) }
+  }
+
+  // It lets nobody into a match, puts nobody out, and changes nothing that they see there.
+  claim every person_id: Text, id: Text {
+    @visible_to(person_id, id) == (old self).visible_to(person_id, id)
+  }
+
   person = assistant else return @usual_assistants.remove(tx.user_id)
   if person.id == tx.user_id { fail Refusal.own_assistant }
   @usual_assistants.put(tx.user_id, person.id)
