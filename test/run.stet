@@ -1,5 +1,6 @@
 // Runs the built server at its largest sizes: the longest team match, which is killed partway and
-// has every adjustment that it may, and a member with as many matches as they may have.
+// has every adjustment that it may, and a member with as many matches as they may have, whose usual
+// assistant comes into each new one.
 import exec
 import json { Json }
 import settings
@@ -76,20 +77,25 @@ fn adjust_and_release(player: web.Client, id: Str, step: Int) -> Visit {
   player.post_json<Visit>("/matches/{id}/release", json.object().put("step", step + 40).finish())
 }
 
-fn fill_quota(ann: web.Client) {
+fn fill_quota(ann: web.Client, cy: web.Client) {
+  _ = ann.send("/me/assistant", web.Request { method: "PUT", body: :json(`{"name":"cy"}`) })
   singles = `{"red":["ann"],"blue":["bo"]}`
   for _ in 1..1_000 { _ = ann.post_json<Visit>("/matches", singles) }
   extra = ann.send("/matches", web.Request { method: "POST", body: :json(singles) })
   if extra.status() != 409 { panic("a 1,001st match wasn't refused") }
 
+  (listed, assisted) = (count_matches(ann, ""), count_matches(cy, "assistant"))
+  if listed != 1_000 { panic("{listed} matches were listed") }
+  if assisted != 999 { panic("the usual assistant came into {assisted} matches") }
+}
+
+fn count_matches(member: web.Client, role: Str) -> Int {
   var listed = 0, cursor = ""
   loop {
-    page = ann.get_json<Page>("/matches?limit=100&from={cursor}")
+    page = member.get_json<Page>("/matches?limit=100&role={role}&from={cursor}")
     listed += page.matches.size
-    cursor = page.next else break
+    cursor = page.next else return listed
   }
-
-  if listed != 1_000 { panic("{listed} matches were listed") }
 }
 
 fn main() {
@@ -115,6 +121,6 @@ fn main() {
   }
 
   if visit.stage != "finished" { panic("the match didn't finish") }
-  fill_quota(players[0])
+  fill_quota(players[0], players[2])
   if exec.stop(server, :term, 10s) is not :exited(0) { panic("the server didn't stop cleanly") }
 }
