@@ -74,6 +74,8 @@ stage is `inviting`, `called_off`, `playing`, `forfeited` or `finished`.
 | `POST /join`, `POST /login` | `name`, `password` | Returns the `token` that the other requests need |
 | `POST /logout` | | Ends the session |
 | `DELETE /me` | `password` | Deletes your account |
+| `GET /me/assistant` | | Gives the `name` of your usual assistant, or null |
+| `PUT /me/assistant` | `name` | Names your usual assistant, in place of any other. `DELETE` clears it, even if there's none. Both reply as `GET` does |
 | `POST /matches` | `red`, `blue`, `ends` | Invites one to three names a side, including yours. There are 1 to 6 ends, or 4 if you don't say |
 | `GET /matches` | | Lists yours, newest first. It takes `role` (`player`, `invited` or `assistant`), `limit`, and a page's `next` as `from` |
 | `GET /matches/:id` | | Visits a match |
@@ -98,6 +100,24 @@ and otherwise it isn't their turn. Never send the same press again with a newer 
 To retry another write safely, such as an invitation, send an `idempotency-key` header. If it was
 done in the last day, the repeat gets 409 `already_done`, and not the first reply, unless that was an
 empty 204. A refusal has an `error` code and a plain `message`. NOTES.md has the finer rules of play.
+
+### Your usual assistant
+If the same person usually assists you, say so once:
+
+    lee=$(join Lee)
+    curl -s -X PUT 127.0.0.1:8080/me/assistant -H "Authorization: Bearer $maya" --json '{"name": "lee"}'
+
+The reply is `{"name":"Lee"}`, with the name as they joined. As in a match, a name that nobody has gets
+400 `unknown_name`, and your own gets 400 `own_assistant`. A refusal changes nothing.
+
+When you take a seat, by creating a match or accepting an invitation, whoever is then your usual
+assistant becomes your assistant in that match, and can do just what any other can. Being your usual
+assistant shows them nothing of it before that. A teammate is fine. But if they're named on the other
+side, whether or not they've accepted, you start with no assistant there, and may still name anyone.
+
+Naming or dismissing an assistant within a match changes that match alone. Naming or clearing your
+usual assistant changes no match in which you've already taken your seat. You start with no usual
+assistant, one person may be that for several, and deleting either account clears it.
 
 ### Shortcuts
 A shortcut makes a whole throw ready in one press, and never throws it. Its `label` gives that throw,
@@ -138,8 +158,8 @@ joined before these rules keeps their name, and the descriptions still repeat it
 
 ### Proved
 The proofs cover calls that return, and take the server library's word for how rows are stored.
-The first four groups are about what a match does when it's asked. That each route asks for the right
-thing, and saves the result, is only tested.
+The first five groups are about what a match, or the stored data, does when it's asked. That each
+route asks for the right thing, and saves the result, is only tested.
 
 **Choosing and releasing**
 - One person is up at a time, and they hold a player's seat on the side whose turn it is. They and
@@ -185,10 +205,22 @@ thing, and saves the result, is only tested.
 - The only throw that they may then prepare is their own. With no seat or invitation, they're an
   outsider.
 
+**Usual assistants**
+- A member can clear theirs, or name any other member. That changes nobody else's, and a refusal
+  changes nobody's. Everyone can still see just the matches that they could, as they were. Finding a
+  member by name is only tested.
+- A member's usual assistant is the one who was stored for them, unless that account is gone.
+- A host or a guest starts with the usual assistant that they bring, unless that person is named on
+  the other side, and then with none. Accepting lets nobody else into the match.
+
 **Every route, including any that's added later.** These are also checked at every save.
 - An outsider can't change a match, and it isn't deleted while another player is in it.
 - A new match is unplayed, and seats only its host. A seat never passes to someone else. Only its own
   person can accept it, give it up or name its assistant, though an assistant may step down.
+- Only a member can make someone their own usual assistant, and it's never themselves. Only they or
+  that assistant can clear it. The assistant's only way is to delete their account, which isn't proved.
+- No request changes both a usual assistant and a match.
+- A player starts with no assistant but their usual one, and never with someone from the other side.
 - A match that has begun can't be called off.
 - Only the player who's up or their assistant can change a prepared throw, or move the step on. The
   step never goes back, and a prepared throw never passes to another player.
@@ -202,7 +234,7 @@ thing, and saves the result, is only tested.
 
 **What stays hidden**
 - An outsider who names a match is refused just as if it didn't exist, and a list holds only matches
-  that the caller is in.
+  that the caller is in. Someone who is only a guest's usual assistant is an outsider.
 - For anyone but the player who's up and their assistant, the choices and shortcuts make no difference
   to a visit, to a list's entry, or to how a press is refused. The step in a later menu does tell how
   many presses were made.
@@ -222,5 +254,6 @@ The limit on a member's matches is checked at every save.
 ### Only tested
 Besides what's named above: the collisions, that each option means what its label says, the
 descriptions and hints, which invitations are valid, that a list leaves out none of the caller's
-matches, accounts and their deletion, that changes survive crashes and races, and that a match which
-was stored before there were shortcuts carries on.
+matches, accounts and their deletion, including from the stored usual assistants, that changes
+survive crashes and races, and that data which was stored before there were shortcuts or usual
+assistants carries on.
