@@ -157,9 +157,13 @@ joined before these rules keeps their name, and the descriptions still repeat it
 ## How it's checked
 
 ### Proved
-The proofs cover calls that return, and take the server library's word for how rows are stored.
-The first five groups are about what a match, or the stored data, does when it's asked. That each
-route asks for the right thing, and saves the result, is only tested.
+The proofs don't rule out a request that crashes or never ends, and they trust the server library to
+store what it's given. Three more jobs are only tested:
+- **The roll.** The rules below take it on trust where the balls stop, and where the court's lines are.
+- **The words.** Where a rule is about a label or a sentence, the proof doesn't show that its words
+  describe the throw, the distance or the score correctly.
+- **The routes, in the first five groups.** Those prove the game's own rules, and not that each route
+  passes a request on correctly and saves the result.
 
 **Choosing and releasing**
 - One person is up at a time, and they hold a player's seat on the side whose turn it is. They and
@@ -171,32 +175,31 @@ route asks for the right thing, and saves the result, is only tested.
 - Any change to the prepared throw or the court moves the step on. Choosing, taking a shortcut, going
   back and releasing all need the request to quote the current step, and change nothing if they're
   refused.
-- The menu has that step, and offers just the presses that would be accepted. The throw that it puts
-  into words is the one that a release would roll. The words themselves are only tested.
+- The menu has that step, and offers just the presses that would be accepted. The throw that it reads
+  back is the one that a release would roll.
 
 **Shortcuts**
 - A shortcut changes only the prepared throw and the step, so it never throws. One press of back then
   gives the menu that there was before, but for its step.
-- The throw that it makes ready is the one that its label ends with. A release rolls that throw in the
-  same way whether it came from a shortcut or from the lists.
+- It makes ready the throw that its label gives. A release rolls that throw in the same way whether it
+  came from a shortcut or from the lists.
 - Each adjustment changes one thing by one notch. It's offered exactly when a throw is ready, fewer
   than 40 adjustments stand, and it stays within the limits. Partway through the choices, nothing is
   offered.
-- `last` is the player's own latest throw among those that the match keeps. That the 26 it keeps always
-  go back far enough is only tested, as are the throws that `jack` and `knock` make, and that
-  `knock` is offered just when it should be.
+- `last` is the player's own latest throw among the 26 that a match keeps. That 26 is always enough is
+  only tested. So are the throws that `jack` and `knock` make, and when `knock` is offered.
 
 **Turns and the score**
 - The side that lies farther away throws next, a side with no balls is skipped, and a throw uses up
   one of the throwing side's balls. If the teammate who's due has left, the next one is up. Who is
   due, and which side throws the first ball after the jack, are only tested.
 - After a throw, each ball lies where the roll left it, and a jack that was knocked out of play is
-  on the cross or in front of it. The roll itself, and where the lines are, are only tested.
+  on the cross or in front of it.
 - Each end is scored once, on the court that its last ball left. The `score` in a visit or a list is
   one point for each ball on those courts that's closer than the opponent's nearest, and the `winner`
-  of a finished match has more. The sentences that repeat them are only tested.
-- Distances are right to the millimetre for balls that don't overlap. That they never do is only
-  tested.
+  of a finished match has more points.
+- The distances that decide turns and points are right to the millimetre, for balls that don't
+  overlap. That they never do is only tested.
 
 **Stopping assisting**
 - It succeeds exactly when the caller assists someone in the match, and otherwise changes nothing.
@@ -206,27 +209,30 @@ route asks for the right thing, and saves the result, is only tested.
   outsider.
 
 **Usual assistants**
-- A member can clear theirs, or name any other member. That changes nobody else's, and a refusal
-  changes nobody's. Everyone can still see just the matches that they could, as they were. Finding a
-  member by name is only tested.
-- A member's usual assistant is the one who was stored for them, unless that account is gone.
-- A host or a guest starts with the usual assistant that they bring, unless that person is named on
-  the other side, and then with none. Accepting lets nobody else into the match.
+- You can clear your usual assistant, or name any other member. That changes nobody else's, and a
+  refusal changes nothing. Finding a member by name is only tested.
+- Naming or clearing one changes no match, and lets nobody into one.
+- Once their account is deleted, they no longer count as your usual assistant.
+- When you create a match or accept an invitation, your usual assistant comes in with you, unless
+  they're named on the other side. Accepting lets nobody else in. That those two requests look up your
+  usual assistant, and don't leave them out, is only tested.
 
-**Every route, including any that's added later.** These are also checked at every save.
+**Every route, including any that's added later.** These are rules about each save, and are also
+checked as it's made.
 - An outsider can't change a match, and it isn't deleted while another player is in it.
 - A new match is unplayed, and seats only its host. A seat never passes to someone else. Only its own
   person can accept it, give it up or name its assistant, though an assistant may step down.
-- Only a member can make someone their own usual assistant, and it's never themselves. Only they or
-  that assistant can clear it. The assistant's only way is to delete their account, which isn't proved.
-- No request changes both a usual assistant and a match.
+- Nobody but you can choose your usual assistant, and it's never yourself. Only you or that assistant
+  can clear it. That the assistant has to delete their account to do so isn't proved.
+- No single save changes both a usual assistant and a match. Deleting an account does change both, in
+  separate saves.
 - A player starts with no assistant but their usual one, and never with someone from the other side.
 - A match that has begun can't be called off.
 - Only the player who's up or their assistant can change a prepared throw, or move the step on. The
   step never goes back, and a prepared throw never passes to another player.
 - Only the player who's up can change the court or the score, and only by using up a throw that was
-  already complete. So a last choice never throws by itself. That the new court and score are exactly
-  that throw's is proved, but not checked again at the save.
+  already complete. So a last choice never throws by itself. The new court and score are exactly that
+  throw's, which is proved but not checked again at the save.
 
 **Joining**
 - No route signs someone up with a password unless their name has passed the check on names. Which
@@ -252,8 +258,11 @@ release route can throw.
 The limit on a member's matches is checked at every save.
 
 ### Only tested
-Besides what's named above: the collisions, that each option means what its label says, the
-descriptions and hints, which invitations are valid, that a list leaves out none of the caller's
-matches, accounts and their deletion, including from the stored usual assistants, that changes
-survive crashes and races, and that data which was stored before there were shortcuts or usual
-assistants carries on.
+Besides what's named above:
+- the descriptions and hints, and that each option means what its label says
+- which invitations are valid, and that a list leaves out none of the caller's matches
+- accounts, and taking a deleted one out of its matches and the stored usual assistants
+- that changes survive crashes and races
+- that data which was stored before there were shortcuts or usual assistants carries on
+
+REVIEWS.md has a known bug in the roll: a row of touching balls can swallow a throw.
