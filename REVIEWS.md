@@ -63,3 +63,57 @@ Each of these looks deliberate, or is a gap that README.md or NOTES.md names.
   taken out of 1,000.
 - A second server on the same data, which is refused, and a journal cut short. After a clean stop the
   server refuses that too. After a kill it starts without the lost writes, and logs a torn line.
+
+## 2027-01-07, a second review, at dcb9c84
+One small bug was found, in the built server. The code is as it was for the review above, so that
+one's bug is still open, and is the worse of the two.
+
+### Bug: a player who assists the next thrower gets the wrong refusal for a double press
+**Input.** Maya and tia are red, against sam and lee, and tia names maya as her assistant. Maya throws
+the jack as `3 3 3 2 4 5 2`, and then chooses `1 1 1 5 5 5 1` for red 1. She sends her release,
+`{"step": 15}`, twice. The first throws the ball out, and it's then tia's turn.
+
+**The right answer.** The second gets 403 `not_your_turn`, or else 409 `old_step`. README.md gives just
+those two for an old step, and says that once the turn has passed it's `not_your_turn` "whatever step
+you send". They're also the two that tell a client to look again, since the first press may have counted.
+
+**What it did.** It replied 403 `only_the_player`: "An assistant can prepare a throw, but only the
+player can release it." So Maya is told that she may not release the ball that she has just thrown.
+Nothing is thrown twice or lost. It also happens if she's tia's usual assistant, or assists an
+opponent who's up next. Once tia dismisses her, the same request gets `not_your_turn`.
+
+### For the owner to decide
+- **A forgotten password loses every match.** No request changes or resets one. Nor can a member whose
+  password has got out shut the other person out, short of deleting the account.
+- **Some ordinary names are refused with no reason.** "Zed " with a space after it, as a predictive
+  keyboard leaves, gets only "that isn't a valid name", though logging in and inviting ignore such a
+  space. So do "Zoe ❤️" and "श्रीलक्ष्मी वेंकटेश्वरन", which is over the limit of 64 bytes. README.md gives
+  none of these rules.
+- **"O’Neil" and "O'Neil" are different members.** Someone whose keyboard types the other apostrophe
+  gets `unknown_name`, or a stranger as their assistant if both have joined.
+- **A repeated join says that the name is taken.** Under the same `idempotency-key` it gets 409 `taken`,
+  where README.md promises `already_done`. The account is theirs, and logging in works.
+- **A login can end before its 30 days.** A member's 21st login ends their least recently used one,
+  which NOTES.md doesn't say.
+- **A list's hint can name the wrong one of two balls that are met almost at once.** With three a side,
+  throw `5 4 4 1 5 5 1`, `jack` five times and `knock`, and then aim 57 degrees right. "6.1 m to 6.5 m"
+  says "Hits red 2", but 6.2 m is read back as "It will hit blue 1". NOTES.md allows this only for a graze.
+
+### What else was tried, with nothing found
+- Data written by the first release, and then played on by two later builds and this one, with 100
+  matches among them. No visit or list changed across an upgrade, but for the newer hints, shortcuts
+  and millimetres. The build before usual assistants refuses data that has one, and leaves it whole.
+- 1,000 six-end matches played out, eight at a time, in about 199,000 presses with 11 kills and stops.
+  No acknowledged press was lost. It ended at 6 MB on disk and 22 MB in memory, and started in under 0.1 s.
+- A journal that can't grow (507, and play goes on once it can), a flipped bit (refused at the start),
+  and a data folder behind a link. When the folder was swapped for a copy, ten more presses were saved
+  to the old one, and within three seconds writes got 503.
+- Every direction and strength, through the lists, on four courts. The labels' ranges, and the hints
+  on what's hit, out or short, matched the throws that were read back, but for the case above.
+- 700,000 throws in a copy of the roll, which matched the server on all of 198 ends. Each roll ended,
+  and no balls overlapped. In a further search against a finer simulation, blows on one ball ended
+  within about 25 cm of it. Cannons through two balls differed by up to 2.8 m, which I took as a
+  small difference at the first blow that grows at the second.
+- `DELETE /me` after the ten minutes and a restart, which does need the right password. Names and a
+  password with their accents typed in two ways, other methods on a match, one key from two members,
+  `HOSTS`, secrets in the log, and README.md's commands as they're written.
