@@ -116,3 +116,80 @@ test "a throw into a cluster leaves no overlap, and moves no ball farther than i
 
   expect moved <= strength * metre / 10
 }
+
+// Soft balls at these places, in micrometres. The jack is last in each of the courts below.
+fn soft_pieces(places: [(Int, Int)]) -> List<Piece> {
+  places.map(((x, y)) => Piece { spot: Spot { x, y }, softness: :soft })
+}
+
+fn hard_jack(x: Int, y: Int) -> Piece { Piece { spot: Spot { x, y }, softness: :hard } }
+
+fn in_play(stop: Spot?) -> Spot { stop else panic("the ball went out") }
+
+fn mm_between(from: Spot, stop: Spot?) -> Int {
+  in_play(stop).squared_distance(from).isqrt() / millimetre
+}
+
+fn Landing.mm_from_jack(self) -> Int { in_play(@thrown).gap_mm(in_play(@others[@others.size - 1])) }
+
+// The next three courts are from stored matches, and the ranges are from a finer simulation.
+test "a blow from the side knocks a ball out of a row, and the thrown ball rolls on" {
+  pieces = soft_pieces([
+    (2_609_879, 3_965_842),
+    (2_668_116, 3_902_561),
+    (2_660_554, 3_816_892),
+    (2_687_813, 3_735_322),
+    (2_703_219, 3_650_708),
+    (2_721_446, 3_566_656),
+    (2_739_254, 3_482_518),
+    (2_645_273, 4_044_221),
+  ])
+  throw = Throw { direction: 2, strength: 60, softness: :soft }
+  expect course(pieces, 3, throw) is :hits(4, _)
+
+  landing = roll(pieces, 3, throw)
+  expect 120 <= mm_between(pieces[4].spot, landing.others[4]) <= 210
+  expect 900 <= landing.mm_from_jack() <= 1_300
+}
+
+test "a gentle blow moves a ball that touches others" {
+  pieces = soft_pieces([
+    (2_446_172, 2_881_177),
+    (2_571_653, 2_898_438),
+    (2_492_750, 2_808_882),
+    (2_577_611, 2_794_931),
+    (2_584_965, 2_709_246),
+  ]) + [hard_jack(2_500_653, 2_947_719)]
+  throw = Throw { direction: -17, strength: 36, softness: :soft }
+  expect course(pieces, 4, throw) is :hits(4, _)
+
+  landing = roll(pieces, 4, throw)
+  expect 50 <= mm_between(pieces[4].spot, landing.others[4]) <= 110
+  expect 80 <= landing.mm_from_jack() <= 160
+}
+
+test "the strongest throw scatters a pack" {
+  pieces = soft_pieces([
+    (2_429_589, 3_412_781),
+    (2_568_146, 3_409_056),
+    (2_438_997, 3_327_297),
+    (2_562_074, 3_323_270),
+    (2_492_030, 3_259_595),
+    (2_627_267, 3_258_248),
+    (2_551_118, 3_197_108),
+    (2_435_417, 3_194_857),
+    (2_439_115, 3_108_936),
+    (2_546_265, 3_111_245),
+    (2_475_701, 3_031_106),
+  ]) + [hard_jack(2_500_236, 3_461_822)]
+  landing = roll(pieces, 3, straight(130, :hard))
+  expect any at in 0..11 { mm_between(pieces[at].spot, landing.others[at]) > 250 }
+}
+
+test "a soft ball knocks a lone jack up the court" {
+  jack = Piece { spot: in_play(roll([], 3, straight(40)).thrown), softness: :medium }
+  expect jack.spot == Spot { x: 2_500_000, y: 3_900_206 }
+
+  landing = roll([jack], 3, straight(60, :soft))
+  expect is_near(landing.others[0], 2500.0, 4710.0, 10.0) and 512 <= landing.mm_from_jack() <= 532
+}
