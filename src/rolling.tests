@@ -1,4 +1,6 @@
+import math { tau }
 import random
+import ./court { diameter }
 
 fn piece(x_mm: Int, y_mm: Int, softness: Softness = :medium) -> Piece {
   Piece { spot: Spot { x: x_mm * millimetre, y: y_mm * millimetre }, softness }
@@ -192,4 +194,94 @@ test "a soft ball knocks a lone jack up the court" {
 
   landing = roll([jack], 3, straight(60, :soft))
   expect is_near(landing.others[0], 2500.0, 4710.0, 10.0) and 512 <= landing.mm_from_jack() <= 532
+}
+
+// Two to twelve balls, each touching an earlier one, in a bent row or a heap. The first is nearest
+// to box 3, and in the way of a straight throw. Soft ones cling together, so they're the commonest.
+fn touching_balls(edit rng: random.Rng) -> List<Piece> {
+  (count, is_row, is_mixed) = (2 + rng.below(11), rng.below(2) == 0, rng.below(3) == 0)
+  first = Spot { x: 2_420_000 + rng.below(160_000), y: 3 * metre }
+  var spots: List<Spot> = [first], misses = 0
+  while spots.size < count {
+    from = spots[if is_row and misses < 100 { spots.size - 1 } else { rng.below(spots.size) }]
+    angle = rng.float() * tau
+    spot = Spot {
+      x: from.x + whole(86_001.0 * angle.cos()),
+      y: from.y + whole(86_001.0 * angle.sin()),
+    }
+
+    is_hidden = spot.y > first.y + diameter or (spot.x - 2_500_000).abs() > diameter
+    if is_hidden and not spots.any(other => other.overlaps(spot)) {
+      spots.push(spot)
+    } else {
+      misses += 1
+    }
+  }
+
+  spots.map(spot => Piece {
+    spot,
+    softness: if is_mixed { Softness.all[rng.below(3)] } else { :soft },
+  })
+}
+
+fn whole(number: F64) -> Int { number.round().to_int() else panic("the court is finite") }
+
+// How far all the balls move in millimetres, from when the thrown one meets the first of `pieces`.
+// It's none if one goes out.
+fn travel_mm(pieces: [Piece], throw: Throw) -> Int? {
+  landing = roll(pieces, 3, throw)
+  var total = mm_between(
+    Spot { x: 2_500_000, y: rolled_to_first(pieces, throw) - release_depth },
+    try landing.thrown,
+  )
+  for at, stop in landing.others { total += mm_between(pieces[at].spot, try stop) }
+  total
+}
+
+fn rolled_to_first(pieces: [Piece], throw: Throw) -> Int {
+  :hits(0, rolled) = course(pieces, 3, throw) else panic("the first ball is in the way")
+  rolled
+}
+
+// A blow loses no momentum. At worst, n balls share it equally, and each rolls 1 / n² of what the
+// thrown ball had left. Rounding may take 2 mm from each.
+test "however balls touch, they carry on a throw's momentum and never overlap" (
+  seed: u64,
+  softness: Softness,
+) {
+  var rng = random.new(seed)
+  for _ in 0..10 {
+    (pieces, throw) = (touching_balls(edit rng), straight(32 + rng.below(99), softness))
+    left_mm = 100 * throw.strength - rolled_to_first(pieces, throw) / millimetre
+    balls = pieces.size + 1
+    if travel_mm(pieces, throw) is some(travel) {
+      expect left_mm / balls - 2 * balls <= travel <= left_mm
+    }
+
+    landing = roll(pieces, 3, throw)
+    spots = (landing.others + [landing.thrown]).filter_map(spot => spot)
+    for at, spot in spots { expect not spots[..at].any(other => other.overlaps(spot)) }
+  }
+}
+
+// The same balls with a millimetre between them. The first stays where it is.
+fn loosened(pieces: [Piece]) -> List<Piece> {
+  first = pieces[0].spot
+  pieces.map(piece => {
+    (x, y) = (piece.spot.x, piece.spot.y)
+    Piece { ..piece, spot: Spot { x: x + (x - first.x) / 86, y: y + (y - first.y) / 86 } }
+  })
+}
+
+// A small change grows with each blow, so this compares how far the balls go and not where.
+test "a blow moves touching balls much as it would if they lay a millimetre apart" {
+  var rng = random.new(1)
+  for _ in 0..1_000 {
+    (pieces, throw) =
+      (touching_balls(edit rng), straight(35 + rng.below(96), Softness.all[rng.below(3)]))
+    if (travel_mm(pieces, throw), travel_mm(loosened(pieces), throw))
+        is (some(touching), some(apart)) {
+      expect 2 * apart <= 3 * touching and 2 * touching <= 3 * apart
+    }
+  }
 }
