@@ -29,6 +29,8 @@
 16. Nobody but me can make someone my usual assistant.
 17. Setting or clearing my usual assistant changes no match in which I've already taken my seat.
 18. Being my usual assistant shows someone nothing of a match until I've taken my seat in it.
+19. A throw never loses its force just because the balls that it strikes are touching, and balls never
+    overlap.
 
 ## Other rules
 ### Playing
@@ -50,6 +52,7 @@
   one.
 - Directions are whole degrees, up to 62 either way, and a throw rolls 0.6 m to 13 m in steps of
   10 cm. Any throw, including the jack's, may be soft, medium or hard. That only affects collisions.
+- A blow passes through touching balls much as it would if they lay a millimetre apart.
 - A hint on a list can be wrong about the barest graze, because strength shifts a ball's line by
   about a millimetre. The last word before a release is exact.
 - Equal scores after the last end are a draw. There's no tie-break.

@@ -199,7 +199,8 @@ store what it's given. Three more jobs are only tested:
   one point for each ball on those courts that's closer than the opponent's nearest, and the `winner`
   of a finished match has more points.
 - The distances that decide turns and points are right to the millimetre, for balls that don't
-  overlap. That they never do is only tested.
+  overlap. A roll leaves none overlapping if none did before it, and all were past the throwing line.
+  That every court in a match is like that is only tested.
 
 **Stopping assisting**
 - It succeeds exactly when the caller assists someone in the match, and otherwise changes nothing.
@@ -259,10 +260,9 @@ The limit on a member's matches is checked at every save.
 
 ### Only tested
 Besides what's named above:
+- that a blow passes through touching balls, and keeps its momentum
 - the descriptions and hints, and that each option means what its label says
 - which invitations are valid, and that a list leaves out none of the caller's matches
 - accounts, and taking a deleted one out of its matches and the stored usual assistants
 - that changes survive crashes and races
 - that data which was stored before there were shortcuts or usual assistants carries on
-
-REVIEWS.md has a known bug in the roll: a row of touching balls can swallow a throw.

@@ -30,19 +30,52 @@ pub data Landing { others: List<Spot?>, thrown: Spot? }
 pub fn roll(pieces: [Piece], box: ThrowingBox, throw: Throw) -> Landing uses nothing {
   claim result.others.size == pieces.size
 
+  // Balls that lay on the court without overlapping don't overlap afterward.
+  claim if lie_apart(pieces) {
+    every at, stop in result.others {
+      are_clear(stop, result.thrown)
+        and every other in 0..at { are_clear(stop, result.others[other]) }
+    }
+  }
+
   var bodies = pieces.map(piece => Body { spot: piece.spot, softness: piece.softness })
   bodies.push(launch(box, throw))
 
-  // This ends because every tick slows each ball, and no collision adds energy.
+  // A collision takes no time, so a blow passes through touching balls before friction can use it
+  // up. The balls then move together, and only to spots that are clear of each other. This ends
+  // because every tick slows each ball, and collisions only spread them out.
   while bodies.any(body => body.speed > 0) {
-    for index in 0..bodies.size {
-      if bodies[index].speed > 0 { advance(edit bodies, index) }
+    invariant bodies.size == pieces.size + 1
+    invariant if lie_apart(pieces) { are_apart(bodies) }
+
+    if find_collision(bodies) is some((first, second)) {
+      bodies.edit_two(first, second, (mover, struck) => collide(edit mover, edit struck))
+    } else {
+      advance_all(edit bodies)
     }
   }
 
   Landing {
     others: bodies[..pieces.size].map(body => body.resting_spot()),
     thrown: bodies[pieces.size].resting_spot(),
+  }
+}
+
+spec fn lie_apart(pieces: [Piece]) -> Bool {
+  every at, piece in pieces {
+    piece.spot.y >= 0 and every other in 0..at { not piece.spot.overlaps(pieces[other].spot) }
+  }
+}
+
+spec fn are_clear(one: Spot?, another: Spot?) -> Bool {
+  not (one is some(spot) and another is some(other) and spot.overlaps(other))
+}
+
+spec fn are_apart(bodies: [Body]) -> Bool {
+  every at, body in bodies {
+    every other in 0..at {
+      body.is_out or bodies[other].is_out or not body.spot.overlaps(bodies[other].spot)
+    }
   }
 }
 
@@ -58,26 +91,28 @@ pub fn course(pieces: [Piece], box: ThrowingBox, throw: Throw) -> Course {
       return :hits(index, ball.spot.squared_distance(release_spot(box)).isqrt())
     }
 
-    ball.speed -= 1
-    ball.move_to(to)
+    ball.advance()
   }
 
   if ball.resting_spot() is some(spot) { :stops(spot) } else { :goes_out }
 }
 
-// The length of a heading.
+// The length of a heading, and a speed of one micrometre a tick. Speeds are this fine so that the
+// hundreds of collisions in a pack don't round a blow away.
 const unit = 100_000
+
+// What a tick takes from a ball's speed.
+const friction = unit
 
 data Vector { x: Int, y: Int }
 
 fn Vector.length(self) -> Int { (@x * @x + @y * @y).isqrt() }
 
-// `speed` is in micrometres a tick, and friction takes 1 from it in each tick.
 data Body {
   spot: Spot,
   softness: Softness,
   heading: Vector = Vector { x: 0, y: 0 },
-  speed: Int = 0,
+  speed: Size = 0,
   is_out: Bool = false,
 }
 
@@ -85,15 +120,20 @@ fn Body.resting_spot(self) -> Spot? {
   if not @is_out and @spot.is_in_play() { @spot } else { none }
 }
 
-fn Body.velocity(self) -> Vector { Vector { x: @heading.x * @speed, y: @heading.y * @speed } }
+fn Body.velocity(self) -> Vector {
+  Vector { x: @heading.x * @speed / unit, y: @heading.y * @speed / unit }
+}
 
 fn Body.next_spot(self) -> Spot {
+  if @speed == 0 { return @spot }
   Spot { x: @spot.x + @velocity().x / unit, y: @spot.y + @velocity().y / unit }
 }
 
-fn Body.move_to(edit self, to: Spot) {
-  @spot = to
-  if to.touches_boundary() or to.y < -release_depth {
+// Moves the ball through one tick.
+fn Body.advance(edit self) {
+  @spot = @next_spot()
+  @speed = max(@speed - friction, 0)
+  if @spot.touches_boundary() or @spot.y < -release_depth {
     @is_out = true
     @speed = 0
   }
@@ -101,10 +141,9 @@ fn Body.move_to(edit self, to: Spot) {
 
 fn Body.add_velocity(edit self, x: Int, y: Int) {
   velocity = Vector { x: @velocity().x + x, y: @velocity().y + y }
-  length = velocity.length()
-  @speed = length / unit
-  if length > 0 {
-    @heading = Vector { x: velocity.x * unit / length, y: velocity.y * unit / length }
+  @speed = velocity.length()
+  if @speed > 0 {
+    @heading = Vector { x: velocity.x * unit / @speed, y: velocity.y * unit / @speed }
   }
 }
 
@@ -119,26 +158,42 @@ fn launch(box: ThrowingBox, throw: Throw) -> Body {
     spot: release_spot(box),
     softness: throw.softness,
     heading: Vector { x: throw.direction.sign() * sines[degrees], y: sines[90 - degrees] },
-    speed: (2 * throw.strength * metre / 10).isqrt(),  // A ball rolls half its speed squared.
+    // A ball rolls half its speed squared.
+    speed: (2 * throw.strength * metre / 10).isqrt() * unit,
   }
 }
 
-// Moves one ball through one tick. If another is in its way, it strikes that one instead of moving,
-// which is why two balls never overlap.
-fn advance(edit bodies: List<Body>, index: Size) {
-  to = bodies[index].next_spot()
-  bodies[index].speed -= 1
+fn advance_all(edit bodies: [Body]) {
+  claim every at, was in old bodies {
+    bodies[at].spot == was.next_spot() and (bodies[at].is_out or not was.is_out)
+  }
 
-  if find_obstacle(bodies, index, to) is some(obstacle) {
-    bodies.edit_two(index, obstacle, (mover, struck) => collide(edit mover, edit struck))
-  } else {
-    bodies[index].move_to(to)
+  for edit body in bodies {
+    if body.speed > 0 { body.advance() }
   }
 }
 
-fn find_obstacle(bodies: [Body], mover: Size, to: Spot) -> Size? {
-  for index, body in bodies {
-    if index != mover and not body.is_out and body.spot.overlaps(to) { return index }
+// A moving ball, and another that it would overlap after the next tick.
+fn find_collision(bodies: [Body]) -> (Size, Size)? {
+  claim if result is none {
+    every at, mover in bodies {
+      every other_at, other in bodies {
+        at == other_at
+          or mover.speed == 0
+          or other.is_out
+          or not other.next_spot().overlaps(mover.next_spot())
+      }
+    }
+  }
+
+  for first, mover in bodies {
+    if mover.speed == 0 { continue }
+    to = mover.next_spot()
+    for second, other in bodies {
+      if second != first and not other.is_out and other.next_spot().overlaps(to) {
+        return (first, second)
+      }
+    }
   }
 
   none
@@ -152,15 +207,19 @@ table bounce(softness: Softness) -> Int {
   :hard   => 90
 }
 
+// Rounding two balls' next spots can bring them nearly 3 micrometres closer. So they part at least
+// this fast, or they could collide for ever without moving. A ball this slow rolls 0.01 mm.
+const slowest_parting = 4 * unit
+
 // The balls weigh the same, and push each other along the line between their centres.
 fn collide(edit mover: Body, edit struck: Body) {
   line = Vector { x: struck.spot.x - mover.spot.x, y: struck.spot.y - mover.spot.y }
   distance = line.length()
   (ours, theirs) = (mover.velocity(), struck.velocity())
   closing = ((ours.x - theirs.x) * line.x + (ours.y - theirs.y) * line.y) / distance
-  if closing <= 0 { return }  // The other ball is already moving out of the way.
+  parting = closing * (bounce(mover.softness) + bounce(struck.softness)) / 200
 
-  push = closing * (200 + bounce(mover.softness) + bounce(struck.softness)) / 400
+  push = (closing + max(parting, slowest_parting)) / 2
   (x, y) = (push * line.x / distance, push * line.y / distance)
   mover.add_velocity(-x, -y)
   struck.add_velocity(x, y)
