@@ -758,7 +758,49 @@ test "naming or dismissing an assistant in a match changes that match alone" wit
   })
 }
 
-test "a usual assistant who stops or leaves is out of that match alone" with scenarios {
+test "a usual assistant who stops or leaves comes into no more of that player's matches"
+    with scenarios {
+  with_server(() => {
+    (maya, sam, tia, lee) = four_members()
+    for member in [maya, tia] { _ = name_usual(member, "lee") }
+    (first, second) = (against_sam(maya), against_sam(maya))
+    for path in [first, second] { expect sam.post("{path}/accept", "").status() == 200 }
+    third = invite(sam, ["sam"], ["maya"])
+
+    expect lee.post("{first}/{each("stop-assisting", "leave")}", "").status() == 204
+    expect usual_of(maya) is none
+    kill()
+    start([])
+    expect usual_of(maya) is none and usual_of(tia) == "Lee"
+    expect assistant_in(lee.get(second), 0) == "Lee"
+
+    expect assistant_in(maya.post("{third}/accept", ""), 1) is none
+    fourth = against_sam(maya)
+    expect assistant_in(maya.get(fourth), 0) is none
+    expect lee.get(third).status() == 404 and lee.get(fourth).status() == 404
+
+    expect name_usual(maya, "lee").status() == 200
+    expect assistant_in(lee.get(against_sam(maya)), 0) == "Lee"
+  })
+}
+
+test "someone who stops assisting is still the usual assistant of a player they weren't assisting"
+    with scenarios {
+  with_server(() => {
+    (maya, sam, tia, lee) = four_members()
+    _ = name_usual(maya, "lee")
+    path = against_sam(maya)
+    expect sam.post("{path}/accept", "").status() == 200
+    expect name_assistant(maya, path, "tia").status() == 200
+    expect stop_assisting(tia, path).status() == 204
+    expect name_assistant(sam, path, "lee").status() == 200
+    expect stop_assisting(lee, path).status() == 204
+    expect usual_of(maya) == "Lee"
+  })
+}
+
+test "a usual assistant who stops or leaves comes back into that match only for another player"
+    with scenarios {
   with_server(() => {
     (maya, sam, _, lee) = four_members()
     _ = name_usual(maya, "lee")
@@ -767,7 +809,7 @@ test "a usual assistant who stops or leaves is out of that match alone" with sce
 
     // Nothing that she does about her usual assistant brings him back, and nor does a second
     // accept.
-    expect usual_of(maya) == "Lee" and name_usual(maya, "lee").status() == 200
+    expect usual_of(maya) is none and name_usual(maya, "lee").status() == 200
     expect is_refused(maya.post("{path}/accept", ""), 409, "not_invited")
     expect lee.get(path).status() == 404
 
@@ -776,6 +818,23 @@ test "a usual assistant who stops or leaves is out of that match alone" with sce
     expect assistant_in(begun, 0) is none and assistant_in(begun, 1) == "Lee"
     expect lee.get(path).json_at("menu") == "null"
     expect assistant_in(maya.get(against_sam(maya)), 0) == "Lee"
+  })
+}
+
+test "a usual assistant who stops as their player starts a match is cleared either way"
+    with scenarios {
+  with_server(() => {
+    (maya, _, _, lee) = four_members()
+    _ = name_usual(maya, "lee")
+    path = against_sam(maya)
+    (stopped, raced) = simulate(
+      only: [],
+      () => tasks.all(() => stop_assisting(lee, path).status(), () => against_sam(maya)),
+    )
+
+    expect stopped == 204 and usual_of(maya) is none and lee.get(against_sam(maya)).status() == 404
+    expect (assistant_in(maya.get(raced), 0), lee.get(raced).status()) is (some("Lee"), 200)
+      | (none, 404)
   })
 }
 
