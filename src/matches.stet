@@ -178,6 +178,12 @@ pub fn Match.includes(self, id: Str) -> Bool {
   @seats.any(seat => seat.person()?.id == id or seat.assistant()?.id == id)
 }
 
+pub fn Match.assists(self, id: Str, player_id: Str) -> Bool {
+  @seats.any(seat => {
+    seat is :taken(player, some(assistant)) and player.id == player_id and assistant.id == id
+  })
+}
+
 pub type Stage = inviting | called_off | playing | forfeited | finished
 pub Stage is Json
 

@@ -179,7 +179,7 @@ pub State is saved_state.Stored {
       tx.keeps_rule("a match is kept until its last player leaves", only_the_last_player)
     proved require kept_only_the_last_player
 
-    // An assistant clears it by deleting their account.
+    // An assistant clears it by stopping, or by deleting their account.
     only_own_usual = usual_assistants.all_changes(before.usual_assistants, (id, was, now) => {
       if id == tx.user_id { now != id } else { was == tx.user_id and now is none }
     })
@@ -190,11 +190,36 @@ pub State is saved_state.Stored {
     )
     proved require kept_only_own_usual
 
-    not_both = usual_assistants.all_changes(before.usual_assistants, (_, _, _) => false)
-      or matches.all_changes(before.matches, (_, _, _) => false)
+    // Otherwise they'd be back in the player's next match.
+    stays_stopped = matches.all_changes(before.matches, (_, was, now) => {
+      earlier = was else return true
+      earlier.seats.all(seat => {
+        :taken(player, _) = seat else return true
+        player.id == tx.user_id
+          or not steps_down(tx.user_id, player.id, was, now)
+          or usual_assistants.get(player.id) != tx.user_id
+      })
+    })
 
-    kept_not_both = tx.keeps_rule("a usual assistant and a match never change together", not_both)
-    proved require kept_not_both
+    kept_stays_stopped = tx.keeps_rule(
+      "whoever stops assisting a player is no longer their usual assistant",
+      stays_stopped,
+    )
+    proved require kept_stays_stopped
+
+    only_by_stopping = matches.all_changes(before.matches, (_, _, _) => false)
+      or usual_assistants.all_changes(before.usual_assistants, (player_id, _, _) => {
+        not matches.all_changes(
+          before.matches,
+          (_, was, now) => not steps_down(tx.user_id, player_id, was, now),
+        )
+      })
+
+    kept_only_by_stopping = tx.keeps_rule(
+      "a usual assistant changes along with a match only if they stop assisting that player there",
+      only_by_stopping,
+    )
+    proved require kept_only_by_stopping
 
     // Invitations don't count, or others could use up someone's room.
     playing = matches.count_by(it => it.role, (tx.user_id, Role.player.name))
@@ -217,6 +242,13 @@ fn may_change_seat(user_id: Str, was: Seat, now: Seat) -> Bool {
       and (player.id == user_id or (assistant?.id == user_id and new_assistant is none))
     (_, :invited(_)) | (:declined | :vacated, _) => false
   }
+}
+
+// Whether this user was assisting that player in the match, and no longer is.
+fn steps_down(user_id: Str, player_id: Str, was: Match?, now: Match?) -> Bool {
+  was is some(earlier)
+    and earlier.assists(user_id, player_id)
+    and not (now is some(later) and later.assists(user_id, player_id))
 }
 
 // Whether each seat that's newly taken has that assistant or none, and not an opponent.

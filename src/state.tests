@@ -207,7 +207,7 @@ test "a player with no usual assistant starts with none" {
     .is_empty()
 }
 
-test "a usual assistant and a match never change together" {
+test "a player can't change their usual assistant along with a match" {
   var before = State {}
   before.matches.put("m", assisted())
   var after = copy before
@@ -215,6 +215,25 @@ test "a usual assistant and a match never change together" {
   expect keeps_rules("ann", before, after)
   after.usual_assistants.put("ann", "eve")
   expect not keeps_rules("ann", before, after)
+}
+
+// Ada is the usual assistant of Ann and Cy, but assists only Ann here. Returns who may leave Ann
+// with no assistant in the match, while clearing the usual assistants of these players.
+fn may_unseat_ada_and_clear(player_ids: Str) -> List<Text> {
+  var before = State {}
+  before.matches.put("m", assisted())
+  for id in ["ann", "cy"] { before.usual_assistants.put(id, "ada") }
+  var after = copy before
+  after.matches.put("m", with_seat(assisted(), 0, :taken(person("ann"), none)))
+  for id in player_ids.words() { after.usual_assistants.remove(id) }
+  everyone.filter(user_id => keeps_rules(user_id, before, after))
+}
+
+test may_unseat_ada_and_clear {
+  ""       => ["ann"]
+  "ann"    => ["ada"]
+  "cy"     => []
+  "ann cy" => []
 }
 
 test "a deleted account is nobody's usual assistant, even before its rows are removed" {
