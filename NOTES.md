@@ -1,9 +1,7 @@
 # Notes
 
 ## Open questions about the spec
-- Should a member be able to stop being someone's usual assistant? For now they can't, short of
-  deleting their account. Stopping assisting has always been about one match, so rule 11 is read that
-  way: someone who stops in one match still comes into that player's next.
+None.
 
 ## Rules that must always hold
 1. Nobody but me can release my throw: not my assistant, a teammate or an opponent. Nothing else
@@ -31,6 +29,8 @@
 18. Being my usual assistant shows someone nothing of a match until I've taken my seat in it.
 19. A throw never loses its force just because the balls that it strikes are touching, and balls never
     overlap.
+20. Once I've stopped assisting a player, I come into no further match of theirs unless they name me
+    again.
 
 ## Other rules
 ### Playing
@@ -75,8 +75,9 @@
 - A player has one assistant at most, who may be anyone else, even an opponent.
 - An assistant can stop at any stage, and may be named again later. They keep their own assistant,
   and someone who only assisted becomes an outsider.
-- A usual assistant who stops assisting, or leaves a match, is still the usual one. If another of
-  their players then accepts a seat in that match, they come back in to assist that player alone.
+- A usual assistant who stops assisting, or leaves a match, is still the usual one of anyone whom they
+  weren't assisting there. If such a player then accepts a seat in that match, they come back in to
+  assist that player alone.
 - Deleting a usual assistant's account takes them out of the matches that they came into, as it does
   any assistant. Someone who then joins under that name is nobody's usual assistant.
 - If anyone declines or leaves before play begins, the match is off. After that, the next teammate

@@ -119,6 +119,11 @@ Naming or dismissing an assistant within a match changes that match alone. Namin
 usual assistant changes no match in which you've already taken your seat. You start with no usual
 assistant, one person may be that for several, and deleting either account clears it.
 
+If your usual assistant stops assisting you in a match, by `stop-assisting` or `leave` and at any stage,
+you no longer have one, though you may name them again. They stay in the other matches that they're
+already in, and other players keep them. No other request about a match changes anyone's usual
+assistant, so dismissing them or leaving clears nothing.
+
 ### Shortcuts
 A shortcut makes a whole throw ready in one press, and never throws it. Its `label` gives that throw,
 and its `hint` says what the throw will do. Every menu has a list of them, in the order below, which
@@ -224,9 +229,11 @@ checked as it's made.
 - A new match is unplayed, and seats only its host. A seat never passes to someone else. Only its own
   person can accept it, give it up or name its assistant, though an assistant may step down.
 - Nobody but you can choose your usual assistant, and it's never yourself. Only you or that assistant
-  can clear it. That the assistant has to delete their account to do so isn't proved.
-- No single save changes both a usual assistant and a match. Deleting an account does change both, in
-  separate saves.
+  can clear it. That the assistant has to stop assisting you, or delete their account, to do so isn't
+  proved.
+- Someone who stops assisting you in a match, or leaves it while assisting you, is then not your usual
+  assistant. That's the only change to a usual assistant that can be saved along with a change to a
+  match.
 - A player starts with no assistant but their usual one, and never with someone from the other side.
 - A match that has begun can't be called off.
 - Only the player who's up or their assistant can change a prepared throw, or move the step on. The

@@ -147,9 +147,7 @@ fn stop_assisting(caller: SignedIn<Text>, request: Request, id: Str) -> Response
 }
 
 fn step_down(edit state: State, tx: Tx, id: Str) {
-  _ = state.change_match(tx, id, contest => {
-    contest.stop_assisting(tx.user_id) catch refusal { fail to_error(refusal) }
-  })
+  state.stop_assisting(tx, id) catch Refusal(refusal) { fail to_error(refusal) }
 }
 
 data Choice is Json { step: Int, option: Int }

@@ -321,14 +321,39 @@ pub fn State.change_match<E>(edit self, tx: Tx, id: Str, change: fn(edit Match) 
   contest
 }
 
+pub fn State.stop_assisting(edit self, tx: Tx, id: Str) {
+  var contest = @find_match(tx.user_id, id)
+  @resign_as_usual(tx.user_id, contest)
+  contest.stop_assisting(tx.user_id)
+  @matches.put(id, contest)
+}
+
 // A match is kept for as long as it has a player, so each one counts toward someone's limit.
 pub fn State.leave_match(edit self, tx: Tx, id: Str) {
   var contest = @find_match(tx.user_id, id)
+  @resign_as_usual(tx.user_id, contest)
   contest.leave(tx.user_id)
   if contest.seats.any(seat => seat.is_taken()) {
     @matches.put(id, contest)
   } else {
     @matches.remove(id)
+  }
+}
+
+// This person stops being the usual assistant of the players whom they assist in that match.
+fn State.resign_as_usual(edit self, person_id: Str, contest: Match) {
+  claim every id: Text {
+    was = (old @usual_assistants).row(id)
+    @usual_assistants.row(id)
+      == if was == person_id and contest.assists(person_id, id) { none } else { was }
+  }
+
+  for seat in contest.seats {
+    if seat is :taken(player, some(assistant))
+        and assistant.id == person_id
+        and @usual_assistants.get(player.id) == person_id {
+      @usual_assistants.remove(player.id)
+    }
   }
 }
 
