@@ -632,6 +632,19 @@ test "a player who leaves forfeits, and the match goes when its last player does
   })
 }
 
+test "a new login can't delete its account without the right password" with scenarios {
+  with_server(() => {
+    (_, _, path) = singles()
+    ann = log_in("ann")
+    seen = ann.get(path).body
+    expect ann.call("DELETE", "/me", `{"password":"not her password"}`).status() == 403
+    expect ann.delete("/me").status() == 403
+    wait(1m)
+    expect ann.get(path).body == seen
+    expect ann.call("DELETE", "/me", `{"password":"ann password"}`).status() == 204
+  })
+}
+
 test "deleting an account leaves its matches, and takes its name out of them" with scenarios {
   with_server(() => {
     (ann, bo, path) = singles()
