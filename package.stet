@@ -8,4 +8,5 @@ limits src/main.stet
   may edit ($DATA or data) including $MORE_DATA
   // The game itself can't read a clock, draw a random number or reach anything outside.
   only src/main, src/accounts, src/routes, src/state, test/ may use ports
+  only src/accounts may use members.remove_account
   nobody may use saved_state.Tx.skip_proof

@@ -24,6 +24,9 @@ claim never uses games.Game.play except [matches.Match.release]
 claim before members.sign_up_and_log_in(_, login, _, _) { names.fault_in(login.name) is none }
 claim never uses account.sign_up_with_rules except [members.sign_up_and_log_in]
 
+// Deleting an account asks for its password, however recent the login.
+claim before members.delete_account(_, _, _, _, grace) { grace == 0s }
+
 fn add_routes(edit router: http.Router<Text>) {
   accounts.add_routes(edit router)
   routes.add_routes(edit router)

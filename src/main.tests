@@ -645,6 +645,24 @@ test "a new login can't delete its account without the right password" with scen
   })
 }
 
+// A login's age in seconds. It's negative if the server's clock has been put back.
+type LoginAge = Int where -900 <= it <= 900
+
+test "at any age of a login, a wrong or missing password is refused as it is after a day" (
+  age: LoginAge,
+) with scenarios {
+  body = each("", "\{}", `{"password":null}`, `{"password":""}`, `{"password":"bo password"}`)
+  with_server(() => {
+    (ann, _) = (sign_up("ann"), sign_up("bo"))
+    move_clock(Duration.from_seconds(age))
+    early = ann.call("DELETE", "/me", body)
+    move_clock(day)
+    late = ann.call("DELETE", "/me", body)
+    expect early.status() == 403 and late.status() == 403 and early.body == late.body
+    expect ann.get("/matches").status() == 200
+  })
+}
+
 test "deleting an account leaves its matches, and takes its name out of them" with scenarios {
   with_server(() => {
     (ann, bo, path) = singles()
