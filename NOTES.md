@@ -31,6 +31,7 @@ None.
     overlap.
 20. Once I've stopped assisting a player, I come into no further match of theirs unless they name me
     again.
+21. Nobody can delete my account without my password.
 
 ## Other rules
 ### Playing

@@ -73,7 +73,7 @@ stage is `inviting`, `called_off`, `playing`, `forfeited` or `finished`.
 |-|-|-|
 | `POST /join`, `POST /login` | `name`, `password` | Returns the `token` that the other requests need |
 | `POST /logout` | | Ends the session |
-| `DELETE /me` | `password` | Deletes your account |
+| `DELETE /me` | `password` | Deletes your account. However recent the login, a wrong or missing password gets 403 and changes nothing |
 | `GET /me/assistant` | | Gives the `name` of your usual assistant, or null |
 | `PUT /me/assistant` | `name` | Names your usual assistant, in place of any other. `DELETE` clears it, even if there's none. Both reply as `GET` does |
 | `POST /matches` | `red`, `blue`, `ends` | Invites one to three names a side, including yours. There are 1 to 6 ends, or 4 if you don't say |
@@ -242,9 +242,11 @@ checked as it's made.
   already complete. So a last choice never throws by itself. The new court and score are exactly that
   throw's, which is proved but not checked again at the save.
 
-**Joining**
+**Joining and deleting an account**
 - No route signs someone up with a password unless their name has passed the check on names. Which
   names it refuses, and that older members can still log in, are only tested.
+- `DELETE /me` tells the server library to ask for the password, however recent the login. That the
+  library then refuses a wrong or missing one is only tested.
 
 **What stays hidden**
 - An outsider who names a match is refused just as if it didn't exist, and a list holds only matches
@@ -260,7 +262,7 @@ checked as it's made.
 
 ### Checked by the compiler
 The game's code can't read a clock or a random number, so time can't affect a throw. Only the
-release route can throw.
+release route can throw, and only src/accounts.stet can remove an account.
 
 ### Checked as it runs
 The limit on a member's matches is checked at every save.

@@ -16,13 +16,18 @@ import ./rolling { Throw }
 
 fn with_server(scenario: fn()) { scenarios.run(main, scenario) }
 
+// Everyone has the same password, so that the search for requests can delete any account.
 fn sign_up(name: Str) -> TestClient {
-  as_user(name).with_login(anonymous().post("/join", "name={name}&password={name}+password", :form))
+  as_user(name).with_login(anonymous().post("/join", "name={name}&password=a+long+password", :form))
 }
 
 fn log_in(name: Str) -> TestClient {
   as_user(name)
-    .with_login(anonymous().post("/login", "name={name}&password={name}+password", :form))
+    .with_login(anonymous().post("/login", "name={name}&password=a+long+password", :form))
+}
+
+fn delete_account(member: TestClient) -> Reply {
+  member.call("DELETE", "/me", `{"password":"a long password"}`)
 }
 
 fn sides(red: [Str], blue: [Str]) -> Text {
@@ -613,7 +618,7 @@ test "someone who's invited as they delete their account isn't left in the match
       only: [],
       () => tasks.all(
         () => ann.post("/matches", sides(["ann"], ["bo"])).status(),
-        () => bo.delete("/me").status(),
+        () => delete_account(bo).status(),
       ),
     )
 
@@ -641,7 +646,7 @@ test "a new login can't delete its account without the right password" with scen
     expect ann.delete("/me").status() == 403
     wait(1m)
     expect ann.get(path).body == seen
-    expect ann.call("DELETE", "/me", `{"password":"ann password"}`).status() == 204
+    expect delete_account(ann).status() == 204
   })
 }
 
@@ -653,7 +658,8 @@ test "at any age of a login, a wrong or missing password is refused as it is aft
 ) with scenarios {
   body = each("", "\{}", `{"password":null}`, `{"password":""}`, `{"password":"bo password"}`)
   with_server(() => {
-    (ann, _) = (sign_up("ann"), sign_up("bo"))
+    ann = sign_up("ann")
+    expect anonymous().post("/join", "name=bo&password=bo+password", :form).status() == 200
     move_clock(Duration.from_seconds(age))
     early = ann.call("DELETE", "/me", body)
     move_clock(day)
@@ -669,7 +675,7 @@ test "deleting an account leaves its matches, and takes its name out of them" wi
     _ = make(ann, path, straight)
     wait(day)
     expect ann.delete("/me").status() == 403
-    expect ann.call("DELETE", "/me", `{"password":"ann password"}`).status() == 204
+    expect delete_account(ann).status() == 204
     expect becomes_true(1m, () => bo.get(path).text_at("stage") == "forfeited")
     expect not bo.get(path).body.contains("ann")
     expect sign_up("ann").get(path).status() == 404
@@ -898,7 +904,7 @@ test "a usual assistant who deletes their account as seats are taken isn't left 
     statuses = simulate(
       only: [],
       () => tasks.all(
-        () => lee.delete("/me").status(),
+        () => delete_account(lee).status(),
         () => tasks.all(
           () => maya.post("/matches", sides(["maya"], ["sam"])).status(),
           () => maya.post("{path}/accept", "").status(),
@@ -915,7 +921,7 @@ test "someone who joins under a deleted usual assistant's name doesn't come in" 
   with_server(() => {
     (maya, _, _, lee) = four_members()
     _ = name_usual(maya, "lee")
-    expect lee.delete("/me").status() == 204
+    expect delete_account(lee).status() == 204
     newcomer = sign_up("lee")
     expect usual_of(maya) is none
 
@@ -931,7 +937,7 @@ test "deleting either account clears a usual assistant" with scenarios {
       expect name_usual(member, name).status() == 200
     }
 
-    expect lee.delete("/me").status() == 204
+    expect delete_account(lee).status() == 204
     expect usual_of(maya) is none and usual_of(sam) is none and usual_of(tia) == "sam"
     expect becomes_true(1m, () => stored_rows("usual_assistants").size == 1)
     expect usual_of(sign_up("lee")) is none and usual_of(maya) is none and usual_of(tia) == "sam"
@@ -944,7 +950,7 @@ test "someone who's named as they delete their account isn't left as a usual ass
     (maya, lee) = (sign_up("maya"), sign_up("Lee"))
     (named, deleted) = simulate(
       only: [],
-      () => tasks.all(() => name_usual(maya, "lee").status(), () => lee.delete("/me").status()),
+      () => tasks.all(() => name_usual(maya, "lee").status(), () => delete_account(lee).status()),
     )
 
     expect deleted == 204 and named is 200 | 400 and usual_of(maya) is none
@@ -1102,6 +1108,9 @@ fn set_up_customer(name: Str) -> Customer {
   // The access test has to see a request to stop assisting that works.
   expect name_assistant(host, path, "{name}-rival").status() == 200
   expect stop_assisting(rival, path).status() == 204
+
+  // It can't guess a password, so it has to see an account deleted.
+  expect delete_account(sign_up("{name}-leaver")).status() == 204
 
   helper = sign_up("{name}-helper")
   expect name_assistant(host, path, "{name}-helper").status() == 200
