@@ -1225,6 +1225,38 @@ test "ordinary names can join, in any script" with scenarios {
   })
 }
 
+fn join_as(name: Str) -> Reply { anonymous().post("/join", login_as(name)) }
+
+// The message with which joining refuses this name.
+fn complaint_about(name: Str) -> Text {
+  reply = join_as(name)
+  expect is_refused(reply, 400, "bad_name")
+  reply.text_at("message")
+}
+
+test "joining ignores spaces at either end of a name" with scenarios {
+  with_server(() => {
+    joined = join_as("Zed ")
+    expect joined.status() == 200 and joined.text_at("name") == "Zed"
+    for name in ["Zed", "Zed "] {
+      expect anonymous().post("/login", login_as(name)).status() == 200
+    }
+
+    expect is_refused(join_as(" zed"), 409, "taken")
+    expect complaint_about("you ") == complaint_about("you")
+  })
+}
+
+test "joining says if a name is empty, is too long or has a character that isn't allowed"
+    with scenarios {
+  with_server(() => {
+    expect complaint_about("  ").contains("empty")
+    expect complaint_about("Z".repeat(65)).contains("too long")
+    expect complaint_about("Z\ted").contains("a character that isn't allowed")
+    expect join_as("Z".repeat(64)).status() == 200
+  })
+}
+
 // The server library takes such a name for an email address that nobody has confirmed.
 test "a member with an @ in their name can host, be invited and assist" with scenarios {
   name = each("M@ry", "\u{370}@")
