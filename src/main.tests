@@ -1377,3 +1377,45 @@ test "a word that the descriptions use in place of a name can only be part of on
 
   with_server(() => { expect not can_join(word) and can_join("{word} 2") })
 }
+
+// What people may type, beyond the marks and alphabets above. An emoji's heart ends in a selector
+// that can't be seen.
+table Typed        | text: Str                         | is_allowed: Bool {
+  letter           | "Z"                               | true
+  accented         | "é"                               | true
+  at_sign          | "@"                               | true
+  long_word        | "ZZZZZZZZZZZZZZZZZZZZZZZZZZZZZZZ" | true
+  long_in_bytes    | "李李李李李李李李李李"            | true
+  space            | " "                               | true
+  tab              | "\t"                              | false
+  line_break       | "\n"                              | false
+  no_break_space   | "\u{A0}"                          | false
+  zero_width_space | "\u{200B}"                        | false
+  heart            | "\u{2764}\u{FE0F}"                | false
+  slash            | "/"                               | false
+}
+
+test "whatever is typed, it joins as logging in reads it, or the refusal says what to change" (
+  typed: List<Typed>,
+) with scenarios {
+  // Logging in ignores these at either end.
+  shows = typed.map(key => key is not (:space | :tab | :line_break))
+  kept = typed[(shows.find(true) else 0)..(shows.find_last_where(it => it) else -1) + 1]
+  (sent, name) = (typed.map(key => key.text).join(""), kept.map(key => key.text).join(""))
+
+  var faults = List<Text>()
+  if kept.is_empty() { faults.push("empty") }
+  if name.size > 64 { faults.push("too long") }
+  if kept.any(key => not key.is_allowed) { faults.push("a character that isn't allowed") }
+
+  with_server(() => {
+    if faults.is_empty() {
+      joined = join_as(sent)
+      expect joined.status() == 200 and joined.text_at("name") == name
+      expect anonymous().post("/login", login_as(sent)).text_at("name") == name
+    } else {
+      complaint = complaint_about(sent)
+      expect faults.any(fault => complaint.contains(fault))
+    }
+  })
+}
