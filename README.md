@@ -149,13 +149,19 @@ A throw takes 40 adjustments at most, not counting any that were taken back. At 
 and the player can still go back or release. It's also empty partway through the seven choices.
 
 ### Names
-The descriptions repeat a name as it is, so joining refuses one that:
+Joining, logging in and inviting all ignore spaces, tabs and line breaks at either end of a name. What's
+left mustn't be empty, or longer than 64 bytes of UTF-8, which is 64 letters from A to Z and fewer in
+other scripts. Nor may it have a slash, a control character such as a tab, any space but the ordinary
+one, or a character that can't be seen, as some emoji do. Joiners are fine inside Persian and Indic
+words. The replacement character, U+FFFD, can't be the whole name.
+
+The descriptions repeat a name as it is, so joining also refuses one that:
 - is "you", "your", "red", "blue" or "a former player", in any mix of capitals;
 - has any of these six marks: `.` `,` `:` `;` `!` `?`
 - or has both a letter from A to Z, in either case, and a Greek or Cyrillic character (U+0370 to
   U+052F).
 
-The reply is 400 `bad_name`, with a message that says what to change. These rules won't stop every
+Each of these gets 400 `bad_name`, with a message that says what to change. These rules won't stop every
 look-alike: "rnaya" can still join beside "maya", and so can a name that's all Cyrillic. A member who
 joined before these rules keeps their name, and the descriptions still repeat it.
 

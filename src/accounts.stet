@@ -25,7 +25,10 @@ pub fn add_routes(edit router: http.Router<Text>) {
 
 // server/members limits these two itself.
 fn join(_: Anyone<NoLimit>, request: Request) -> Response {
-  login = members.login_in(request, "name")
+  typed = members.login_in(request, "name")
+
+  // Logging in trims a name like this too.
+  login = members.Login(typed.name.trim(), typed.password)
   if names.fault_in(login.name) is some(fault) {
     fail error.new(400, "{fault.message}", code: "bad_name")
   }

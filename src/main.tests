@@ -1252,7 +1252,10 @@ test "joining says if a name is empty, is too long or has a character that isn't
   with_server(() => {
     expect complaint_about("  ").contains("empty")
     expect complaint_about("Z".repeat(65)).contains("too long")
-    expect complaint_about("Z\ted").contains("a character that isn't allowed")
+    for name in ["Z\ted", "\u{FFFD}"] {
+      expect complaint_about(name).contains("a character that isn't allowed")
+    }
+
     expect join_as("Z".repeat(64)).status() == 200
   })
 }
