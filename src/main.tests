@@ -416,6 +416,27 @@ test "an assistant prepares a throw, and the player releases it" with scenarios 
   })
 }
 
+test "a player who assists the next thrower, and releases twice, is told to look again"
+    with scenarios {
+  with_server(() => {
+    (ann, cy, path) = pairs()
+    expect name_assistant(cy, path, "ann").status() == 200
+    _ = make(ann, path, straight)
+    expect prepare(ann, path, wild) == 15
+    thrown = ann.post("{path}/release", at_step(15))
+    expect thrown.contains("It went out.") and thrown.json_at("players.2.is_up") == "true"
+
+    saved = stored_rows("matches")
+    expect is_refused(ann.post("{path}/release", at_step(15)), 409, "old_step")
+    expect is_refused(ann.post("{path}/release", at_step(16)), 403, "only_the_player")
+    for step in [15, 16] {
+      expect is_refused(log_in("bo").post("{path}/release", at_step(step)), 403, "not_your_turn")
+    }
+
+    expect stored_rows("matches") == saved
+  })
+}
+
 test "someone who both plays and assists has the match listed once" with scenarios {
   with_server(() => {
     (ann, bo, path) = singles()
