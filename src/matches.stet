@@ -512,6 +512,12 @@ pub fn Match.choose(edit self, id: Str, step: Int, option: Int) {
     identical(self, old self)
   }
 
+  claim if not (old self).may_prepare(id) {
+    fails :not_your_turn
+  } else if step != old @step {
+    fails :old_step
+  }
+
   @check_preparer(id, step)
   @draft = @draft.with_choice(option) else fail Refusal.no_such_option
   @step += 1
@@ -547,6 +553,12 @@ pub fn Match.take_shortcut(edit self, id: Str, step: Int, name: Str) {
     }
   }
 
+  claim if not (old self).may_prepare(id) {
+    fails :not_your_turn
+  } else if step != old @step {
+    fails :old_step
+  }
+
   @check_preparer(id, step)
   shortcut = @shortcuts().first_where(it => it.kind.name == name) else fail Refusal.no_such_option
   @draft = @draft.with_shortcut(shortcut.throw)
@@ -560,6 +572,12 @@ pub fn Match.go_back(edit self, id: Str, step: Int) {
     @step == step + 1 and (old @draft).without_last_press() == @draft
   } else {
     identical(self, old self)
+  }
+
+  claim if not (old self).may_prepare(id) {
+    fails :not_your_turn
+  } else if step != old @step {
+    fails :old_step
   }
 
   @check_preparer(id, step)
@@ -603,6 +621,15 @@ pub fn Match.release(edit self, id: Str, step: Int) uses nothing {
   claim if succeeds { @step == step + 1 } else { identical(self, old self) }
 
   claim if succeeds { @is_release_of(old self) }
+
+  // A press that comes again may have counted, so it gets a refusal that says to look again.
+  claim if not (old self).may_prepare(id) {
+    fails :not_your_turn
+  } else if step != old @step {
+    fails :old_step
+  } else if not (old self).is_up(id) {
+    fails :only_the_player
+  }
 
   // What's rolled is the throw that was prepared, from the player's box, at what's on the court.
   claim before rolling.roll(pieces, box, rolled) {
