@@ -89,13 +89,14 @@ stage is `inviting`, `called_off`, `playing`, `forfeited` or `finished`.
 | `POST /matches/:id/release` | `step` | Throws |
 
 `step` is the one in the menu that you're answering. An old one is refused and changes nothing, so a
-press that's sent twice counts once. While it's still your throw, the refusal is 409 `old_step`. Once
-the turn has passed or the match is over, it's 403 `not_your_turn` whatever step you send, so that
-someone who's waiting can't find the current one.
+press that's sent twice counts once. If you're the player who's up or their assistant, the refusal is
+409 `old_step`. An assistant's release gets that too, and gets 403 `only_the_player` only at the
+current step. Anyone else in the match gets 403 `not_your_turn` whatever step they send, as everyone
+does once it's over, so that someone who's waiting can't find the current one.
 
-After either refusal, visit the match again, since the first press may have counted. `recent_throws`
-shows whether a throw was made. If the visit has a `menu`, show it and let the player answer that,
-and otherwise it isn't their turn. Never send the same press again with a newer step.
+After `old_step` or `not_your_turn`, visit the match again, since the first press may have counted.
+`recent_throws` shows whether a throw was made. If the visit has a `menu`, show it and let the player
+answer that, and otherwise it isn't their turn. Never send the same press again with a newer step.
 
 To retry another write safely, such as an invitation, send an `idempotency-key` header. If it was
 done in the last day, the repeat gets 409 `already_done`, and not the first reply, unless that was an
@@ -119,9 +120,9 @@ Naming or dismissing an assistant within a match changes that match alone. Namin
 usual assistant changes no match in which you've already taken your seat. You start with no usual
 assistant, one person may be that for several, and deleting either account clears it.
 
-If your usual assistant stops assisting you in a match, by `stop-assisting` or `leave` and at any stage,
-you no longer have one, though you may name them again. They stay in the other matches that they're
-already in, and other players keep them. No other request about a match changes anyone's usual
+If your usual assistant stops assisting you in a match, by `stop-assisting` or `leave` and at any
+stage, you no longer have one, though you may name them again. They stay in the other matches that
+they're already in, and other players keep them. No other request about a match changes anyone's usual
 assistant, so dismissing them or leaving clears nothing.
 
 ### Shortcuts
@@ -186,6 +187,9 @@ store what it's given. Three more jobs are only tested:
 - Any change to the prepared throw or the court moves the step on. Choosing, taking a shortcut, going
   back and releasing all need the request to quote the current step, and change nothing if they're
   refused.
+- For all four, anyone but the player who's up and their assistant gets `not_your_turn`, and those two
+  get `old_step` at any step but the current one. At that one, an assistant's release gets
+  `only_the_player`.
 - The menu has that step, and offers just the presses that would be accepted. The throw that it reads
   back is the one that a release would roll.
 

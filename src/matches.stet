@@ -643,8 +643,8 @@ pub fn Match.release(edit self, id: Str, step: Int) uses nothing {
       }
   }
 
-  if @may_prepare(id) and not @is_up(id) { fail Refusal.only_the_player }
   @check_preparer(id, step)
+  if not @is_up(id) { fail Refusal.only_the_player }
   throw = @draft.throw() else fail Refusal.not_ready
   seat = @seat_up() else panic("a player is up")
   @game.play(seat, @box_of(seat), throw)
