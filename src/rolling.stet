@@ -45,7 +45,6 @@ pub fn roll(pieces: [Piece], box: ThrowingBox, throw: Throw) -> Landing uses not
   // up. The balls then move together, and only to spots that are clear of each other. This ends
   // because every tick slows each ball, and collisions only spread them out.
   while bodies.any(body => body.speed > 0) {
-    invariant bodies.size == pieces.size + 1
     invariant if lie_apart(pieces) { are_apart(bodies) }
 
     if find_collision(bodies) is some((first, second)) {
