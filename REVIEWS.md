@@ -1,4 +1,7 @@
 # Reviews
+Each review is of the commit that it names. Both bugs below have since been fixed. So have deleting an
+account with a wrong password, the usual assistant who couldn't resign, and names that were refused
+with no reason.
 
 ## 2027-01-07, at 97a90ea
 One bug was found, in the built server.
