@@ -150,11 +150,11 @@ A throw takes 40 adjustments at most, not counting any that were taken back. At 
 and the player can still go back or release. It's also empty partway through the seven choices.
 
 ### Names
-Joining, logging in and inviting all ignore spaces, tabs and line breaks at either end of a name. What's
-left mustn't be empty, or longer than 64 bytes of UTF-8, which is 64 letters from A to Z and fewer in
-other scripts. Nor may it have a slash, a control character such as a tab, any space but the ordinary
-one, or a character that can't be seen, as some emoji do. Joiners are fine inside Persian and Indic
-words. The replacement character, U+FFFD, can't be the whole name.
+Joining, logging in and inviting all ignore spaces, tabs and line breaks at either end of a name. When
+you join, what's left mustn't be empty, or longer than 64 bytes of UTF-8, which is 64 letters from A
+to Z and fewer in other scripts. Nor may it have a slash, a control character such as a tab, any space
+but the ordinary one, or a character that can't be seen, as some emoji do. Joiners are fine inside
+Persian and Indic words. The replacement character, U+FFFD, can't be the whole name.
 
 The descriptions repeat a name as it is, so joining also refuses one that:
 - is "you", "your", "red", "blue" or "a former player", in any mix of capitals;

@@ -196,8 +196,8 @@ test "a soft ball knocks a lone jack up the court" {
   expect is_near(landing.others[0], 2500.0, 4710.0, 10.0) and 512 <= landing.mm_from_jack() <= 532
 }
 
-// Two to twelve balls, each touching an earlier one, in a bent row or a heap. The first is nearest
-// to box 3, and in the way of a straight throw. Soft ones cling together, so they're the commonest.
+// Two to twelve balls, each touching an earlier one, in a bent row or a heap. A straight throw
+// from box 3 meets the first before any other. Soft ones cling together, so they're the commonest.
 fn touching_balls(edit rng: random.Rng) -> List<Piece> {
   (count, is_row, is_mixed) = (2 + rng.below(11), rng.below(2) == 0, rng.below(3) == 0)
   first = Spot { x: 2_420_000 + rng.below(160_000), y: 3 * metre }
