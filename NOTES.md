@@ -1,37 +1,30 @@
 # Notes
 
-## Open questions about the spec
-None.
-
 ## Rules that must always hold
 1. Nobody but me can release my throw: not my assistant, a teammate or an opponent. Nothing else
-   changes the court or the score, so my last choice never throws by itself.
+   changes the court or the score, so neither my last choice nor a shortcut throws by itself.
 2. However long I take, the same choices give the same throw.
-3. The throw that's released is the one that I was shown, and a press that's sent twice counts once.
-4. The side lying farther from the jack throws next, and a side with no balls left is always skipped.
-5. My side scores one point for each ball that's closer than the opponent's nearest, and no others.
-6. Only the people in my match can see it or change it.
-7. Only my assistant and I can see the throw that I'm preparing.
-8. Nobody else can take my seat, accept for me, remove me or choose my assistant.
-9. Once play has begun, a side that's losing can't call the match off.
-10. Stopping assisting never costs me my seat, and changes nobody's throw, turn or score.
-11. Once I've stopped assisting a player, I can't see or change the throw that they're preparing,
-    unless they name me again.
-12. Nobody who could log in before is locked out by their name.
-13. A stray press costs me nothing: a shortcut never throws, and one press of back gives me exactly
-    the menu that I had, but for its step.
-14. A shortcut makes exactly the throw that its label gave, and it rolls just as if I had picked it
-    from the lists.
-15. Only my assistant and I can see or use my shortcuts, or see what I've done with them before I
-    release.
-16. Nobody but me can make someone my usual assistant.
-17. Setting or clearing my usual assistant changes no match in which I've already taken my seat.
-18. Being my usual assistant shows someone nothing of a match until I've taken my seat in it.
-19. A throw never loses its force just because the balls that it strikes are touching, and balls never
-    overlap.
-20. Once I've stopped assisting a player, I come into no further match of theirs unless they name me
-    again.
-21. Nobody can delete my account without my password.
+3. The throw that's released is the one that I was shown, in the lists or on a shortcut's label, and
+   it rolls the same whichever way I made it.
+4. A stray press costs me nothing. One that's sent twice counts once, and going back from a shortcut
+   gives me exactly the menu that I had, but for its step.
+5. The side lying farther from the jack throws next, and a side with no balls left is always skipped.
+6. My side scores one point for each ball that's closer than the opponent's nearest, and no others.
+7. Balls never overlap, and a throw never loses its force just because the balls that it strikes are
+   touching. It moves them much as it would if they lay a millimetre apart.
+8. Once play has begun, a side that's losing can't call the match off.
+9. Only the people in my match can see it or change it. Being my usual assistant shows someone
+   nothing of it until I've taken my seat.
+10. Only my assistant and I can see or change the throw that I'm preparing, or see or use my
+    shortcuts.
+11. Nobody else can take my seat, accept for me, remove me, or choose my assistant or my usual
+    assistant.
+12. Naming or clearing my usual assistant changes no match in which I've already taken my seat.
+13. Stopping assisting never costs me my seat, and changes nobody's throw, turn or score.
+14. Once I've stopped assisting a player, I can't see or change the throw that they're preparing in
+    that match, and I come into no further match of theirs, unless they name me again.
+15. No member is locked out by their name, even if it's one that can no longer join.
+16. Nobody can delete my account without my password.
 
 ## Other rules
 ### Playing
@@ -53,7 +46,6 @@ None.
   one.
 - Directions are whole degrees, up to 62 either way, and a throw rolls 0.6 m to 13 m in steps of
   10 cm. Any throw, including the jack's, may be soft, medium or hard. That only affects collisions.
-- A blow passes through touching balls much as it would if they lay a millimetre apart.
 - A hint on a list can be wrong about the barest graze, because strength shifts a ball's line by
   about a millimetre. The last word before a release is exact.
 - Equal scores after the last end are a draw. There's no tie-break.
