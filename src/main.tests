@@ -17,17 +17,26 @@ import ./rolling { Throw }
 fn with_server(scenario: fn()) { scenarios.run(main, scenario) }
 
 // Everyone has the same password, so that the search for requests can delete any account.
-fn sign_up(name: Str) -> TestClient {
-  as_user(name).with_login(anonymous().post("/join", "name={name}&password=a+long+password", :form))
+const common_password = "a long password"
+
+fn credentials(name: Str, password: Str) -> Text {
+  json.object().put("name", name).put("password", password).finish()
 }
 
-fn log_in(name: Str) -> TestClient {
-  as_user(name)
-    .with_login(anonymous().post("/login", "name={name}&password=a+long+password", :form))
+fn post_join(name: Str, password: Str = common_password) -> Reply {
+  anonymous().post("/join", credentials(name, password))
 }
+
+fn post_login(name: Str) -> Reply {
+  anonymous().post("/login", credentials(name, common_password))
+}
+
+// These two return a client who is signed in.
+fn join(name: Str) -> TestClient { as_user(name).with_login(post_join(name)) }
+fn log_in(name: Str) -> TestClient { as_user(name).with_login(post_login(name)) }
 
 fn delete_account(member: TestClient) -> Reply {
-  member.call("DELETE", "/me", `{"password":"a long password"}`)
+  member.call("DELETE", "/me", json.object().put("password", common_password).finish())
 }
 
 fn sides(red: [Str], blue: [Str]) -> Text {
@@ -40,7 +49,7 @@ fn is_refused(reply: Reply, status: Int, code: Str) -> Bool {
 
 test "a match is arranged by the players' names" with scenarios {
   with_server(() => {
-    (ann, _) = (sign_up("ann"), sign_up("bo"))
+    (ann, _) = (join("ann"), join("bo"))
     expect ann.post("/matches", sides(["ann"], ["Bo"])).status() == 201
     expect is_refused(ann.post("/matches", sides(["ann"], ["ANN"])), 400, "named_twice")
     expect is_refused(ann.post("/matches", sides(["ann"], ["cy"])), 400, "unknown_name")
@@ -55,7 +64,7 @@ fn invite(host: TestClient, red: [Str], blue: [Str]) -> Text {
 
 test "a match begins when its guests accept, and is hidden from everyone else" with scenarios {
   with_server(() => {
-    (ann, bo, eve) = (sign_up("ann"), sign_up("bo"), sign_up("eve"))
+    (ann, bo, eve) = (join("ann"), join("bo"), join("eve"))
     path = invite(ann, ["ann"], ["bo"])
     expect bo.get(path).text_at("stage") == "inviting" and bo.get(path).int_at("ends") == 4
     expect eve.get(path).status() == 404 and eve.post("{path}/accept", "").status() == 404
@@ -68,7 +77,7 @@ test "a match begins when its guests accept, and is hidden from everyone else" w
 
 test "matches are listed newest first, in pages, and by role" with scenarios {
   with_server(() => {
-    (ann, bo) = (sign_up("ann"), sign_up("bo"))
+    (ann, bo) = (join("ann"), join("bo"))
     (older, newer) = (invite(ann, ["ann"], ["bo"]), invite(bo, ["bo"], ["ann"]))
     first = ann.get("/matches?limit=1")
     expect newer.ends_with(first.text_at("matches.0.id"))
@@ -83,7 +92,7 @@ test "matches are listed newest first, in pages, and by role" with scenarios {
 test "the pages skip no match, even if each page's last one is left before the next is read"
     with scenarios {
   with_server(() => {
-    (ann, bo) = (sign_up("ann"), sign_up("bo"))
+    (ann, bo) = (join("ann"), join("bo"))
     paths = List.filled_by(6, _ => invite(ann, ["ann"], ["bo"]))
     query = each("limit=2", "limit=2&role=invited")
     var listed = List<Text>(), cursor = ""
@@ -100,7 +109,7 @@ test "the pages skip no match, even if each page's last one is left before the n
 
 // Starts a match of Ann against Bo, and returns their clients and its path.
 fn singles() -> (TestClient, TestClient, Text) {
-  (ann, bo) = (sign_up("ann"), sign_up("bo"))
+  (ann, bo) = (join("ann"), join("bo"))
   path = invite(ann, ["ann"], ["bo"])
   expect bo.post("{path}/accept", "").status() == 200
   (ann, bo, path)
@@ -192,7 +201,7 @@ fn play_with_pauses(ann: TestClient, bo: TestClient, pause: fn()) -> (Text, Text
 
 test "days between the choices, and restarts, change nothing about a throw" with scenarios {
   with_server(() => {
-    (ann, bo) = (sign_up("ann"), sign_up("bo"))
+    (ann, bo) = (join("ann"), join("bo"))
     at_once = play_with_pauses(ann, bo, () => {})
     slowly = play_with_pauses(ann, bo, () => {
       kill()
@@ -362,7 +371,7 @@ test "after 40 adjustments, the player can only go back or release" with scenari
 test "an assistant takes their player's shortcuts, and nobody else can" with scenarios {
   with_server(() => {
     (ann, cy, path) = pairs()
-    (bo, eve) = (log_in("bo"), sign_up("eve"))
+    (bo, eve) = (log_in("bo"), join("eve"))
     expect name_assistant(cy, path, "ann").status() == 200
     _ = make(ann, path, Throw { direction: 5, strength: 60, softness: :hard })
     _ = make(ann, path, Throw { direction: 0, strength: 30, softness: :soft })
@@ -392,14 +401,16 @@ test "an assistant takes their player's shortcuts, and nobody else can" with sce
   })
 }
 
+fn naming(name: Str) -> Text { json.object().put("name", name).finish() }
+
 fn name_assistant(player: TestClient, path: Str, name: Str) -> Reply {
-  player.put("{path}/assistant", json.object().put("name", name).finish())
+  player.put("{path}/assistant", naming(name))
 }
 
 test "an assistant prepares a throw, and the player releases it" with scenarios {
   with_server(() => {
     (ann, bo, path) = singles()
-    ada = sign_up("ada")
+    ada = join("ada")
     expect is_refused(name_assistant(ann, path, "nobody"), 400, "unknown_name")
     expect name_assistant(ann, path, "ada").text_at("players.0.assistant") == "ada"
     expect ada.get("/matches?role=assistant").int_at("matches.size") == 1
@@ -479,7 +490,7 @@ test "a player who stops assisting their opponent plays on, and can be named aga
 test "someone with no seat who stops assisting is an outsider" with scenarios {
   with_server(() => {
     (ann, cy, path) = pairs()
-    ada = sign_up("ada")
+    ada = join("ada")
     for player in [ann, cy] { expect name_assistant(player, path, "ada").status() == 200 }
     expect stop_assisting(ada, path).status() == 204
     if each(false, true) {
@@ -498,7 +509,7 @@ test "someone with no seat who stops assisting is an outsider" with scenarios {
 
 test "a guest who stops assisting can still accept" with scenarios {
   with_server(() => {
-    (ann, bo) = (sign_up("ann"), sign_up("bo"))
+    (ann, bo) = (join("ann"), join("bo"))
     path = invite(ann, ["ann"], ["bo"])
     expect name_assistant(ann, path, "bo").status() == 200
     expect stop_assisting(bo, path).status() == 204
@@ -510,7 +521,7 @@ test "a guest who stops assisting can still accept" with scenarios {
 test "if an assistant goes back as the player releases, only one of them succeeds" with scenarios {
   with_server(() => {
     (ann, _, path) = singles()
-    ada = sign_up("ada")
+    ada = join("ada")
     _ = name_assistant(ann, path, "ada")
     step = prepare(ada, path, straight)
     (released, went_back) = simulate(
@@ -529,7 +540,7 @@ test "if an assistant goes back as the player releases, only one of them succeed
 test "of a release and two adjustments that are sent at once, only one counts" with scenarios {
   with_server(() => {
     (ann, _, path) = singles()
-    ada = sign_up("ada")
+    ada = join("ada")
     _ = name_assistant(ann, path, "ada")
     step = prepare(ada, path, straight)
     (released, adjusted) = simulate(
@@ -554,7 +565,7 @@ test "of a release and two adjustments that are sent at once, only one counts" w
 test "guests who accept at once, as the host names an assistant, each keep their change"
     with scenarios {
   with_server(() => {
-    (ann, guests) = (sign_up("ann"), [sign_up("bo"), sign_up("cy"), sign_up("di")])
+    (ann, guests) = (join("ann"), [join("bo"), join("cy"), join("di")])
     path = invite(ann, ["ann", "cy"], ["bo", "di"])
     (named, accepted) = simulate(
       only: [],
@@ -592,7 +603,7 @@ test "if a player leaves as they release, their teammate doesn't inherit the thr
 test "an assistant's choice that races their dismissal doesn't bring them back" with scenarios {
   with_server(() => {
     (ann, _, path) = singles()
-    ada = sign_up("ada")
+    ada = join("ada")
     _ = name_assistant(ann, path, "ada")
     (chose, dismissed) = simulate(
       only: [],
@@ -634,7 +645,7 @@ test "stopping doesn't undo a press that it races, and the press doesn't bring t
 
 test "someone who's invited as they delete their account isn't left in the match" with scenarios {
   with_server(() => {
-    (ann, bo) = (sign_up("ann"), sign_up("bo"))
+    (ann, bo) = (join("ann"), join("bo"))
     (invited, deleted) = simulate(
       only: [],
       () => tasks.all(
@@ -655,6 +666,17 @@ test "a player who leaves forfeits, and the match goes when its last player does
     expect ann.post("{path}/leave", "").status() == 204 and ann.get(path).status() == 404
     expect bo.get(path).text_at("winner") == "blue" and bo.get(path).text_at("stage") == "forfeited"
     expect bo.post("{path}/leave", "").status() == 204 and stored_rows("matches").is_empty()
+  })
+}
+
+test "joining and logging in take a form, as well as JSON" with scenarios {
+  with_server(() => {
+    for route in ["/join", "/login"] {
+      reply = anonymous().post(route, "name=ann&password=a+long+password", :form)
+      expect as_user("ann").with_login(reply).get("/matches").status() == 200
+    }
+
+    expect post_login("ann").status() == 200
   })
 }
 
@@ -679,8 +701,8 @@ test "at any age of a login, a wrong or missing password is refused as it is aft
 ) with scenarios {
   body = each("", "\{}", `{"password":null}`, `{"password":""}`, `{"password":"bo password"}`)
   with_server(() => {
-    ann = sign_up("ann")
-    expect anonymous().post("/join", "name=bo&password=bo+password", :form).status() == 200
+    ann = join("ann")
+    expect post_join("bo", "bo password").status() == 200
     move_clock(Duration.from_seconds(age))
     early = ann.call("DELETE", "/me", body)
     move_clock(day)
@@ -699,16 +721,16 @@ test "deleting an account leaves its matches, and takes its name out of them" wi
     expect delete_account(ann).status() == 204
     expect becomes_true(1m, () => bo.get(path).text_at("stage") == "forfeited")
     expect not bo.get(path).body.contains("ann")
-    expect sign_up("ann").get(path).status() == 404
+    expect join("ann").get(path).status() == 404
   })
 }
 
 // Maya, Sam, Tia and Lee.
 fn four_members() -> (TestClient, TestClient, TestClient, TestClient) {
-  (sign_up("maya"), sign_up("sam"), sign_up("tia"), sign_up("Lee"))
+  (join("maya"), join("sam"), join("tia"), join("Lee"))
 }
 
-fn name_usual(member: TestClient, name: Str) -> Reply { name_assistant(member, "/me", name) }
+fn name_usual(member: TestClient, name: Str) -> Reply { member.put("/me/assistant", naming(name)) }
 
 // The name in a reply about a usual assistant, or none if it's null.
 fn name_in(reply: Reply) -> Text? {
@@ -943,7 +965,7 @@ test "someone who joins under a deleted usual assistant's name doesn't come in" 
     (maya, _, _, lee) = four_members()
     _ = name_usual(maya, "lee")
     expect delete_account(lee).status() == 204
-    newcomer = sign_up("lee")
+    newcomer = join("lee")
     expect usual_of(maya) is none
 
     path = against_sam(maya)
@@ -961,14 +983,14 @@ test "deleting either account clears a usual assistant" with scenarios {
     expect delete_account(lee).status() == 204
     expect usual_of(maya) is none and usual_of(sam) is none and usual_of(tia) == "sam"
     expect becomes_true(1m, () => stored_rows("usual_assistants").size == 1)
-    expect usual_of(sign_up("lee")) is none and usual_of(maya) is none and usual_of(tia) == "sam"
+    expect usual_of(join("lee")) is none and usual_of(maya) is none and usual_of(tia) == "sam"
   })
 }
 
 test "someone who's named as they delete their account isn't left as a usual assistant"
     with scenarios {
   with_server(() => {
-    (maya, lee) = (sign_up("maya"), sign_up("Lee"))
+    (maya, lee) = (join("maya"), join("Lee"))
     (named, deleted) = simulate(
       only: [],
       () => tasks.all(() => name_usual(maya, "lee").status(), () => delete_account(lee).status()),
@@ -982,7 +1004,7 @@ test "someone who's named as they delete their account isn't left as a usual ass
 test "an outsider can't tell that a match exists" with scenarios {
   set_time_limit(5m)
   two_worlds.run(with_server, worlds => {
-    (ann, bo, eve) = (sign_up("ann"), sign_up("bo"), sign_up("eve"))
+    (ann, bo, eve) = (join("ann"), join("bo"), join("eve"))
 
     // Eve has a match on each side of the hidden one, so her list has a page that ends beside it.
     _ = invite(eve, ["eve"], ["ann"])
@@ -1010,7 +1032,7 @@ test "a usual assistant can't tell of a match in which their player has taken no
     with scenarios {
   set_time_limit(5m)
   two_worlds.run(with_server, worlds => {
-    ((maya, sam, _, lee), bo) = (four_members(), sign_up("bo"))
+    ((maya, sam, _, lee), bo) = (four_members(), join("bo"))
     expect name_usual(maya, "lee").status() == 200
     open = worlds.secretly(owner: sam, outsiders: [lee], () => {
       declined = invite(sam, ["sam"], ["maya"])
@@ -1032,7 +1054,7 @@ test "someone who has left, or been dismissed, can't tell what happens next" wit
   set_time_limit(5m)
   two_worlds.run(with_server, worlds => {
     (ann, cy, path) = pairs()
-    ada = sign_up("ada")
+    ada = join("ada")
     expect name_assistant(ann, path, "ada").status() == 200
     expect ann.delete("{path}/assistant").status() == 200
     expect cy.post("{path}/leave", "").status() == 204
@@ -1044,7 +1066,7 @@ test "someone who has left, or been dismissed, can't tell what happens next" wit
 // Starts a match of Ann and Cy against Bo and Di, and returns the red players' clients and its
 // path.
 fn pairs() -> (TestClient, TestClient, Text) {
-  (ann, cy, bo, di) = (sign_up("ann"), sign_up("cy"), sign_up("bo"), sign_up("di"))
+  (ann, cy, bo, di) = (join("ann"), join("cy"), join("bo"), join("di"))
   path = invite(ann, ["ann", "cy"], ["bo", "di"])
   for guest in [cy, bo, di] { expect guest.post("{path}/accept", "").status() == 200 }
   (ann, cy, path)
@@ -1055,7 +1077,7 @@ test "a teammate, their assistant and an opponent can't tell that a throw is bei
   set_time_limit(5m)
   two_worlds.run(with_server, worlds => {
     (ann, cy, path) = pairs()
-    onlookers = [cy, sign_up("cal"), log_in("bo")]
+    onlookers = [cy, join("cal"), log_in("bo")]
     expect name_assistant(cy, path, "cal").status() == 200
     _ = worlds.secretly(owner: ann, outsiders: onlookers, () => {
       _ = prepare(ann, path, straight)
@@ -1070,7 +1092,7 @@ test "nobody but their assistant can tell what a player has done with shortcuts"
   set_time_limit(5m)
   two_worlds.run(with_server, worlds => {
     (ann, cy, path) = pairs()
-    onlookers = [cy, sign_up("cal"), log_in("bo"), sign_up("ada")]
+    onlookers = [cy, join("cal"), log_in("bo"), join("ada")]
     expect name_assistant(cy, path, "cal").status() == 200
     expect name_assistant(ann, path, "ada").status() == 200
     _ = make(ann, path, straight)
@@ -1088,7 +1110,7 @@ test "someone who has stopped assisting can't tell how the throw goes on" with s
   set_time_limit(5m)
   two_worlds.run(with_server, worlds => {
     (ann, cy, path) = pairs()
-    helpers = [("cy", cy), ("bo", log_in("bo")), ("ada", sign_up("ada"))]
+    helpers = [("cy", cy), ("bo", log_in("bo")), ("ada", join("ada"))]
     for step, (name, helper) in helpers {
       expect name_assistant(ann, path, name).status() == 200
       expect helper.post("{path}/choose", choice(step, 3)).status() == 200
@@ -1122,7 +1144,7 @@ fn press_everything(clients: [TestClient], path: Str, steps: [Int]) {
 
 // A customer here is a group of people who share a match.
 fn set_up_customer(name: Str) -> Customer {
-  (host, spare, rival) = (sign_up(name), log_in(name), sign_up("{name}-rival"))
+  (host, spare, rival) = (join(name), log_in(name), join("{name}-rival"))
   path = invite(host, [name], ["{name}-rival"])
   expect rival.post("{path}/accept", "").status() == 200
 
@@ -1131,9 +1153,9 @@ fn set_up_customer(name: Str) -> Customer {
   expect stop_assisting(rival, path).status() == 204
 
   // It can't guess a password, so it has to see an account deleted.
-  expect delete_account(sign_up("{name}-leaver")).status() == 204
+  expect delete_account(join("{name}-leaver")).status() == 204
 
-  helper = sign_up("{name}-helper")
+  helper = join("{name}-helper")
   expect name_assistant(host, path, "{name}-helper").status() == 200
   _ = make(host, path, straight)
   expect host.post("{path}/back", at_step(prepare(helper, path, straight))).status() == 200
@@ -1172,7 +1194,7 @@ fn with_key(client: TestClient, key: Str) -> TestClient {
 test "a dismissed assistant can't see the match by repeating a choice" with scenarios {
   with_server(() => {
     (ann, _, path) = singles()
-    ada = with_key(sign_up("ada"), "choice")
+    ada = with_key(join("ada"), "choice")
     expect name_assistant(ann, path, "ada").status() == 200
     expect ada.post("{path}/choose", choice(0, 3)).status() == 200
     expect ann.delete("{path}/assistant").status() == 200
@@ -1222,15 +1244,11 @@ test "a write that's repeated under its key is done once, and its reply isn't ke
   })
 }
 
-fn login_as(name: Str) -> Text {
-  json.object().put("name", name).put("password", "a long password").finish()
-}
-
 test "nobody can join under a name that would make a description lie" with scenarios {
   with_server(() => {
     for name in ["You", "BLUE", "A former player", "x. Red has won. It", "ann, bo", "m\u{430}ya"] {
-      expect is_refused(anonymous().post("/join", login_as(name)), 400, "bad_name")
-      expect anonymous().post("/login", login_as(name)).status() == 401
+      expect is_refused(post_join(name), 400, "bad_name")
+      expect post_login(name).status() == 401
     }
   })
 }
@@ -1238,32 +1256,28 @@ test "nobody can join under a name that would make a description lie" with scena
 test "ordinary names can join, in any script" with scenarios {
   with_server(() => {
     for name in ["José", "李明", "Мария", "Mary Ann", "O'Neil", "Young", "Fred"] {
-      joined = anonymous().post("/join", login_as(name))
+      joined = post_join(name)
       expect joined.status() == 200 and joined.text_at("name") == name
       expect as_user("newcomer").with_login(joined).get("/matches").status() == 200
-      expect anonymous().post("/login", login_as(name)).status() == 200
+      expect post_login(name).status() == 200
     }
   })
 }
 
-fn join_as(name: Str) -> Reply { anonymous().post("/join", login_as(name)) }
-
 // The message with which joining refuses this name.
 fn complaint_about(name: Str) -> Text {
-  reply = join_as(name)
+  reply = post_join(name)
   expect is_refused(reply, 400, "bad_name")
   reply.text_at("message")
 }
 
 test "joining ignores spaces at either end of a name" with scenarios {
   with_server(() => {
-    joined = join_as("Zed ")
+    joined = post_join("Zed ")
     expect joined.status() == 200 and joined.text_at("name") == "Zed"
-    for name in ["Zed", "Zed "] {
-      expect anonymous().post("/login", login_as(name)).status() == 200
-    }
+    for name in ["Zed", "Zed "] { expect post_login(name).status() == 200 }
 
-    expect is_refused(join_as(" zed"), 409, "taken")
+    expect is_refused(post_join(" zed"), 409, "taken")
     expect complaint_about("you ") == complaint_about("you")
   })
 }
@@ -1277,7 +1291,7 @@ test "joining says if a name is empty, is too long or has a character that isn't
       expect complaint_about(name).contains("a character that isn't allowed")
     }
 
-    expect join_as("Z".repeat(64)).status() == 200
+    expect post_join("Z".repeat(64)).status() == 200
   })
 }
 
@@ -1285,8 +1299,8 @@ test "joining says if a name is empty, is too long or has a character that isn't
 test "a member with an @ in their name can host, be invited and assist" with scenarios {
   name = each("M@ry", "\u{370}@")
   with_server(() => {
-    ann = sign_up("ann")
-    member = as_user("member").with_login(anonymous().post("/join", login_as(name)))
+    ann = join("ann")
+    member = join(name)
     expect member.post("/matches", sides([name], ["ann"])).status() == 201
     path = invite(ann, ["ann"], [name])
     expect member.post("{path}/accept", "").text_at("stage") == "playing"
@@ -1324,13 +1338,13 @@ test "a member who already has a name that's now refused can log in, play and as
     with scenarios {
   name = each("j.smith", "jo@example.com", "You", "m\u{430}ya")
   scenarios.run(either_build, settings: ["ANY_NAME=yes"], () => {
-    expect anonymous().post("/join", login_as(name)).status() == 200
+    expect post_join(name).status() == 200
     kill()
     start(["ANY_NAME=no"])
-    expect is_refused(anonymous().post("/join", login_as(name)), 400, "bad_name")
+    expect is_refused(post_join(name), 400, "bad_name")
 
-    member = as_user("member").with_login(anonymous().post("/login", login_as(name)))
-    ann = sign_up("ann")
+    member = log_in(name)
+    ann = join("ann")
     path = invite(ann, ["ann"], [name])
     expect member.post("{path}/accept", "").text_at("players.1.name") == name
     expect name_assistant(ann, path, name).status() == 200
@@ -1363,13 +1377,13 @@ fn NamePart.spelling(self) -> Text {
 // Joins under this name, and returns false if it's refused. Once it's in, the name mustn't add a
 // pause to what an opponent hears, or make them think that it's they who are awaited.
 fn can_join(name: Str) -> Bool {
-  joined = anonymous().post("/join", login_as(name))
+  joined = post_join(name)
   if is_refused(joined, 400, "bad_name") {
     expect stored_rows("kit_people").is_empty()
     return false
   }
 
-  (host, guest) = (sign_up("the-host"), as_user("guest").with_login(joined))
+  (host, guest) = (join("the-host"), as_user("guest").with_login(joined))
   path = invite(host, ["the-host"], [name])
   heard = host.get(path).text_at("description.0")
   expect heard.char_list().filter(char => char is '.' | ',' | ':' | ';' | '!' | '?') == ['.']
@@ -1434,9 +1448,9 @@ test "whatever is typed, it joins as logging in reads it, or the refusal says wh
 
   with_server(() => {
     if faults.is_empty() {
-      joined = join_as(sent)
+      joined = post_join(sent)
       expect joined.status() == 200 and joined.text_at("name") == name
-      expect anonymous().post("/login", login_as(sent)).text_at("name") == name
+      expect post_login(sent).text_at("name") == name
     } else {
       complaint = complaint_about(sent)
       expect faults.any(fault => complaint.contains(fault))
