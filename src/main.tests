@@ -1,5 +1,4 @@
 // These tests run the real server on a simulated network, disk and clock.
-import json
 import tasks
 import server/access_test { Customer }
 import server/account
@@ -13,39 +12,13 @@ import server/verbs { Verbs }
 import ./drafts { options_for }
 import ./matches { straight, wild }
 import ./rolling { Throw }
-
-fn with_server(scenario: fn()) { scenarios.run(main, scenario) }
-
-// Everyone has the same password, so that the search for requests can delete any account.
-const common_password = "a long password"
-
-fn credentials(name: Str, password: Str) -> Text {
-  json.object().put("name", name).put("password", password).finish()
+import ./scenes/requests {
+  against_sam, assistant_in, at_step, choice, delete_account, four_members, invite, is_ready,
+  is_refused, join, log_in, make, name_assistant, name_in, name_usual, pairs, post_join, post_login,
+  prepare, press, shortcut, sides, singles, step_of, stop_assisting, usual_of,
 }
 
-fn post_join(name: Str, password: Str = common_password) -> Reply {
-  anonymous().post("/join", credentials(name, password))
-}
-
-fn post_login(name: Str) -> Reply {
-  anonymous().post("/login", credentials(name, common_password))
-}
-
-// These two return a client who is signed in.
-fn join(name: Str) -> TestClient { as_user(name).with_login(post_join(name)) }
-fn log_in(name: Str) -> TestClient { as_user(name).with_login(post_login(name)) }
-
-fn delete_account(member: TestClient) -> Reply {
-  member.call("DELETE", "/me", json.object().put("password", common_password).finish())
-}
-
-fn sides(red: [Str], blue: [Str]) -> Text {
-  json.object().put("red", red).put("blue", blue).finish()
-}
-
-fn is_refused(reply: Reply, status: Int, code: Str) -> Bool {
-  reply.status() == status and reply.text_at("error") == code
-}
+pub fn with_server(scenario: fn()) { scenarios.run(main, scenario) }
 
 test "a match is arranged by the players' names" with scenarios {
   with_server(() => {
@@ -55,11 +28,6 @@ test "a match is arranged by the players' names" with scenarios {
     expect is_refused(ann.post("/matches", sides(["ann"], ["cy"])), 400, "unknown_name")
     expect anonymous().post("/matches", sides(["ann"], ["bo"])).status() == 401
   })
-}
-
-// Arranges a match that the first red player hosts, and returns its path.
-fn invite(host: TestClient, red: [Str], blue: [Str]) -> Text {
-  "/matches/{host.post("/matches", sides(red, blue)).text_at("id")}"
 }
 
 test "a match begins when its guests accept, and is hidden from everyone else" with scenarios {
@@ -105,55 +73,6 @@ test "the pages skip no match, even if each page's last one is left before the n
 
     expect listed == paths.reversed()
   })
-}
-
-// Starts a match of Ann against Bo, and returns their clients and its path.
-fn singles() -> (TestClient, TestClient, Text) {
-  (ann, bo) = (join("ann"), join("bo"))
-  path = invite(ann, ["ann"], ["bo"])
-  expect bo.post("{path}/accept", "").status() == 200
-  (ann, bo, path)
-}
-
-fn at_step(step: Int) -> Text { json.object().put("step", step).finish() }
-
-fn choice(step: Int, option: Int) -> Text {
-  json.object().put("step", step).put("option", option).finish()
-}
-
-fn shortcut(step: Int, name: Str) -> Text {
-  json.object().put("step", step).put("name", name).finish()
-}
-
-fn step_of(client: TestClient, path: Str) -> Int { client.get(path).int_at("menu.step") }
-
-// Goes back, releases or takes the shortcut of this name, at the current step.
-fn press(client: TestClient, path: Str, name: Str) -> Reply {
-  step = step_of(client, path)
-  reply = if name is "back" | "release" {
-    client.post("{path}/{name}", at_step(step))
-  } else {
-    client.post("{path}/shortcut", shortcut(step, name))
-  }
-
-  expect reply.status() == 200
-  reply
-}
-
-// Makes the choices for a throw, and returns the step at which it's ready.
-fn prepare(client: TestClient, path: Str, throw: Throw) -> Int {
-  var step = step_of(client, path)
-  for option in options_for(throw) {
-    step = client.post("{path}/choose", choice(step, option)).int_at("menu.step")
-  }
-
-  step
-}
-
-fn make(client: TestClient, path: Str, throw: Throw) -> Reply {
-  reply = client.post("{path}/release", at_step(prepare(client, path, throw)))
-  expect reply.status() == 200
-  reply
 }
 
 test "an end is played and scored, and a side with no balls is skipped" with scenarios {
@@ -282,10 +201,6 @@ fn offers(visit: Reply) -> List<Text> {
   })
 }
 
-fn is_ready(visit: Reply, throw: Str) -> Bool {
-  visit.text_at("menu.question").contains(" is ready: {throw}. ")
-}
-
 test "shortcuts start and adjust a throw, and back undoes each one after a restart" with scenarios {
   with_server(() => {
     (ann, bo, path) = singles()
@@ -401,12 +316,6 @@ test "an assistant takes their player's shortcuts, and nobody else can" with sce
   })
 }
 
-fn naming(name: Str) -> Text { json.object().put("name", name).finish() }
-
-fn name_assistant(player: TestClient, path: Str, name: Str) -> Reply {
-  player.put("{path}/assistant", naming(name))
-}
-
 test "an assistant prepares a throw, and the player releases it" with scenarios {
   with_server(() => {
     (ann, bo, path) = singles()
@@ -454,10 +363,6 @@ test "someone who both plays and assists has the match listed once" with scenari
     expect name_assistant(ann, path, "bo").status() == 200
     expect bo.get("/matches").int_at("matches.size") == 1
   })
-}
-
-fn stop_assisting(client: TestClient, path: Str) -> Reply {
-  client.post("{path}/stop-assisting", "")
 }
 
 test "a player who stops assisting their opponent plays on, and can be named again" with scenarios {
@@ -725,21 +630,6 @@ test "deleting an account leaves its matches, and takes its name out of them" wi
   })
 }
 
-// Maya, Sam, Tia and Lee.
-fn four_members() -> (TestClient, TestClient, TestClient, TestClient) {
-  (join("maya"), join("sam"), join("tia"), join("Lee"))
-}
-
-fn name_usual(member: TestClient, name: Str) -> Reply { member.put("/me/assistant", naming(name)) }
-
-// The name in a reply about a usual assistant, or none if it's null.
-fn name_in(reply: Reply) -> Text? {
-  expect reply.status() == 200
-  if reply.json_at("name") == "null" { none } else { reply.text_at("name") }
-}
-
-fn usual_of(member: TestClient) -> Text? { name_in(member.get("/me/assistant")) }
-
 test "a member names, replaces and clears their usual assistant, which outlasts a restart"
     with scenarios {
   with_server(() => {
@@ -760,14 +650,6 @@ test "a member names, replaces and clears their usual assistant, which outlasts 
     expect name_in(maya.delete("/me/assistant")) is none and usual_of(maya) is none
   })
 }
-
-// The assistant of the player in this seat, counting from the left.
-fn assistant_in(visit: Reply, seat: Int) -> Text? {
-  field = "players.{seat}.assistant"
-  if visit.json_at(field) == "null" { none } else { visit.text_at(field) }
-}
-
-fn against_sam(maya: TestClient) -> Text { invite(maya, ["maya"], ["sam"]) }
 
 test "a host's usual assistant comes in at once, and prepares a throw but can't release it"
     with scenarios {
@@ -1063,15 +945,6 @@ test "someone who has left, or been dismissed, can't tell what happens next" wit
   })
 }
 
-// Starts a match of Ann and Cy against Bo and Di, and returns the red players' clients and its
-// path.
-fn pairs() -> (TestClient, TestClient, Text) {
-  (ann, cy, bo, di) = (join("ann"), join("cy"), join("bo"), join("di"))
-  path = invite(ann, ["ann", "cy"], ["bo", "di"])
-  for guest in [cy, bo, di] { expect guest.post("{path}/accept", "").status() == 200 }
-  (ann, cy, path)
-}
-
 test "a teammate, their assistant and an opponent can't tell that a throw is being prepared"
     with scenarios {
   set_time_limit(5m)
@@ -1354,6 +1227,7 @@ test "a member who already has a name that's now refused can log in, play and as
 }
 
 type Position = Int where 0 <= it < 52
+
 type GreekOrCyrillic = u32 where 0x370 <= it <= 0x52F
 
 type NamePart =
