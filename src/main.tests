@@ -1,11 +1,9 @@
 // These tests run the real server on a simulated network, disk and clock.
 import tasks
 import server/access_test { Customer }
-import server/account
 import server/request_search
 import server/scenarios {
-  Reply, TestClient, anonymous, as_user, becomes_true, day, kill, move_clock, start, stored_rows,
-  wait,
+  Reply, TestClient, anonymous, becomes_true, day, kill, move_clock, start, stored_rows,
 }
 import server/two_worlds
 import server/verbs { Verbs }
@@ -14,11 +12,41 @@ import ./matches { straight, wild }
 import ./rolling { Throw }
 import ./scenes/requests {
   against_sam, assistant_in, at_step, choice, delete_account, four_members, invite, is_ready,
-  is_refused, join, log_in, make, name_assistant, name_in, name_usual, pairs, post_join, post_login,
-  prepare, press, shortcut, sides, singles, step_of, stop_assisting, usual_of,
+  is_refused, join, log_in, make, name_assistant, name_in, name_usual, pairs, prepare, press,
+  shortcut, sides, singles, step_of, stop_assisting, usual_of,
 }
 
 pub fn with_server(scenario: fn()) { scenarios.run(main, scenario) }
+
+// Starts with a build that had no rules for names. `start(["ANY_NAME=no"])` then starts this one.
+pub fn with_older_build(scenario: fn()) {
+  scenarios.run(either_build, settings: ["ANY_NAME=yes"], scenario)
+}
+
+fn either_build() -> u8 {
+  if Env.get("ANY_NAME") != "yes" { return main() }
+  sign_up_any_name() catch failure { panic("{failure}") }
+  0
+}
+
+// Stands in for a build that had no rules for names.
+fn sign_up_any_name() {
+  with saved_state.Store = database.open() {
+    http.serve(
+      "127.0.0.1",
+      scenarios.port,
+      http.Config {},
+      sign_in,
+      http.coded_errors,
+      router => router.with(members.slow, group => {
+        group.write("POST /join", (_: http.Anyone<http.NoLimit>, request: http.Request) => {
+          members.sign_up_by_name(request, database)
+        })
+      }),
+      store: database.upkeep(),
+    )
+  }
+}
 
 test "a match is arranged by the players' names" with scenarios {
   with_server(() => {
@@ -574,62 +602,6 @@ test "a player who leaves forfeits, and the match goes when its last player does
   })
 }
 
-test "joining and logging in take a form, as well as JSON" with scenarios {
-  with_server(() => {
-    for route in ["/join", "/login"] {
-      reply = anonymous().post(route, "name=ann&password=a+long+password", :form)
-      expect as_user("ann").with_login(reply).get("/matches").status() == 200
-    }
-
-    expect post_login("ann").status() == 200
-  })
-}
-
-test "a new login can't delete its account without the right password" with scenarios {
-  with_server(() => {
-    (_, _, path) = singles()
-    ann = log_in("ann")
-    seen = ann.get(path).body
-    expect ann.call("DELETE", "/me", `{"password":"not her password"}`).status() == 403
-    expect ann.delete("/me").status() == 403
-    wait(1m)
-    expect ann.get(path).body == seen
-    expect delete_account(ann).status() == 204
-  })
-}
-
-// A login's age in seconds. It's negative if the server's clock has been put back.
-type LoginAge = Int where -900 <= it <= 900
-
-test "at any age of a login, a wrong or missing password is refused as it is after a day" (
-  age: LoginAge,
-) with scenarios {
-  body = each("", "\{}", `{"password":null}`, `{"password":""}`, `{"password":"bo password"}`)
-  with_server(() => {
-    ann = join("ann")
-    expect post_join("bo", "bo password").status() == 200
-    move_clock(Duration.from_seconds(age))
-    early = ann.call("DELETE", "/me", body)
-    move_clock(day)
-    late = ann.call("DELETE", "/me", body)
-    expect early.status() == 403 and late.status() == 403 and early.body == late.body
-    expect ann.get("/matches").status() == 200
-  })
-}
-
-test "deleting an account leaves its matches, and takes its name out of them" with scenarios {
-  with_server(() => {
-    (ann, bo, path) = singles()
-    _ = make(ann, path, straight)
-    wait(day)
-    expect ann.delete("/me").status() == 403
-    expect delete_account(ann).status() == 204
-    expect becomes_true(1m, () => bo.get(path).text_at("stage") == "forfeited")
-    expect not bo.get(path).body.contains("ann")
-    expect join("ann").get(path).status() == 404
-  })
-}
-
 test "a member names, replaces and clears their usual assistant, which outlasts a restart"
     with scenarios {
   with_server(() => {
@@ -1114,220 +1086,5 @@ test "a write that's repeated under its key is done once, and its reply isn't ke
 
     keys = stored_rows("kit_keys_used")
     expect keys.size == writes.size and keys.all(key => key.value.size < 300)
-  })
-}
-
-test "nobody can join under a name that would make a description lie" with scenarios {
-  with_server(() => {
-    for name in ["You", "BLUE", "A former player", "x. Red has won. It", "ann, bo", "m\u{430}ya"] {
-      expect is_refused(post_join(name), 400, "bad_name")
-      expect post_login(name).status() == 401
-    }
-  })
-}
-
-test "ordinary names can join, in any script" with scenarios {
-  with_server(() => {
-    for name in ["José", "李明", "Мария", "Mary Ann", "O'Neil", "Young", "Fred"] {
-      joined = post_join(name)
-      expect joined.status() == 200 and joined.text_at("name") == name
-      expect as_user("newcomer").with_login(joined).get("/matches").status() == 200
-      expect post_login(name).status() == 200
-    }
-  })
-}
-
-// The message with which joining refuses this name.
-fn complaint_about(name: Str) -> Text {
-  reply = post_join(name)
-  expect is_refused(reply, 400, "bad_name")
-  reply.text_at("message")
-}
-
-test "joining ignores spaces at either end of a name" with scenarios {
-  with_server(() => {
-    joined = post_join("Zed ")
-    expect joined.status() == 200 and joined.text_at("name") == "Zed"
-    for name in ["Zed", "Zed "] { expect post_login(name).status() == 200 }
-
-    expect is_refused(post_join(" zed"), 409, "taken")
-    expect complaint_about("you ") == complaint_about("you")
-  })
-}
-
-test "joining says if a name is empty, is too long or has a character that isn't allowed"
-    with scenarios {
-  with_server(() => {
-    expect complaint_about("  ").contains("empty")
-    expect complaint_about("Z".repeat(65)).contains("too long")
-    for name in ["Z\ted", "\u{FFFD}"] {
-      expect complaint_about(name).contains("a character that isn't allowed")
-    }
-
-    expect post_join("Z".repeat(64)).status() == 200
-  })
-}
-
-// The server library takes such a name for an email address that nobody has confirmed.
-test "a member with an @ in their name can host, be invited and assist" with scenarios {
-  name = each("M@ry", "\u{370}@")
-  with_server(() => {
-    ann = join("ann")
-    member = join(name)
-    expect member.post("/matches", sides([name], ["ann"])).status() == 201
-    path = invite(ann, ["ann"], [name])
-    expect member.post("{path}/accept", "").text_at("stage") == "playing"
-    expect name_assistant(ann, path, name).text_at("players.0.assistant") == name
-    expect name_in(name_usual(ann, name)) == name and usual_of(ann) == name
-  })
-}
-
-fn either_build() -> u8 {
-  if Env.get("ANY_NAME") != "yes" { return main() }
-  sign_up_any_name() catch failure { panic("{failure}") }
-  0
-}
-
-// Stands in for a build that had no rules for names.
-fn sign_up_any_name() {
-  with saved_state.Store = database.open() {
-    http.serve(
-      "127.0.0.1",
-      scenarios.port,
-      http.Config {},
-      sign_in,
-      http.coded_errors,
-      router => router.with(members.slow, group => {
-        group.write("POST /join", (_: http.Anyone<http.NoLimit>, request: http.Request) => {
-          members.sign_up_by_name(request, database)
-        })
-      }),
-      store: database.upkeep(),
-    )
-  }
-}
-
-test "a member who already has a name that's now refused can log in, play and assist"
-    with scenarios {
-  name = each("j.smith", "jo@example.com", "You", "m\u{430}ya")
-  scenarios.run(either_build, settings: ["ANY_NAME=yes"], () => {
-    expect post_join(name).status() == 200
-    kill()
-    start(["ANY_NAME=no"])
-    expect is_refused(post_join(name), 400, "bad_name")
-
-    member = log_in(name)
-    ann = join("ann")
-    path = invite(ann, ["ann"], [name])
-    expect member.post("{path}/accept", "").text_at("players.1.name") == name
-    expect name_assistant(ann, path, name).status() == 200
-    expect ann.post("{path}/release", at_step(prepare(member, path, wild))).status() == 200
-    expect make(member, path, straight).int_at("recent_throws.size") == 2
-  })
-}
-
-type Position = Int where 0 <= it < 52
-
-type GreekOrCyrillic = u32 where 0x370 <= it <= 0x52F
-
-type NamePart =
-  | latin(Position)
-  | greek_or_cyrillic(GreekOrCyrillic)
-  | mark(Position)
-  | other(Position)
-
-fn NamePart.spelling(self) -> Text {
-  pick = match self {
-    :greek_or_cyrillic(code) => return "{Char.of(code) else panic("it's a character")}"
-    :latin(at) => ("abcdefghijklmnopqrstuvwxyzABCDEFGHIJKLMNOPQRSTUVWXYZ", at)
-    :mark(at) => (".,:;!?", at)
-    :other(at) => ("é李7'-@[`\{\u{36F}\u{531}", at)
-  }
-
-  chars = pick.0.char_list()
-  "{chars[pick.1 % chars.size]}"
-}
-
-// Joins under this name, and returns false if it's refused. Once it's in, the name mustn't add a
-// pause to what an opponent hears, or make them think that it's they who are awaited.
-fn can_join(name: Str) -> Bool {
-  joined = post_join(name)
-  if is_refused(joined, 400, "bad_name") {
-    expect stored_rows("kit_people").is_empty()
-    return false
-  }
-
-  (host, guest) = (join("the-host"), as_user("guest").with_login(joined))
-  path = invite(host, ["the-host"], [name])
-  heard = host.get(path).text_at("description.0")
-  expect heard.char_list().filter(char => char is '.' | ',' | ':' | ';' | '!' | '?') == ['.']
-  expect heard.lower_ascii() != guest.get(path).text_at("description.0").lower_ascii()
-  true
-}
-
-// No word that the descriptions use in place of a name has two characters, or five.
-test "a name can join unless it has a mark or mixes alphabets" (
-  drawn: [NamePart; 5],
-  is_short: Bool,
-) with scenarios {
-  parts = drawn.first_items(if is_short { 2 } else { 5 })
-  name = parts.map(part => part.spelling()).join("")
-  is_mixed =
-    parts.any(part => part is :latin(_)) and parts.any(part => part is :greek_or_cyrillic(_))
-  is_clear =
-    account.is_visible_name(name) and not is_mixed and not parts.any(part => part is :mark(_))
-  with_server(() => { expect can_join(name) == is_clear })
-}
-
-test "a word that the descriptions use in place of a name can only be part of one" (
-  capitals: [Bool; 15],
-) with scenarios {
-  var word = ""
-  for at, letter in each("you", "your", "red", "blue", "a former player").bytes {
-    word.push(if capitals[at] { letter.upper_ascii() } else { letter })
-  }
-
-  with_server(() => { expect not can_join(word) and can_join("{word} 2") })
-}
-
-// What people may type, beyond the marks and alphabets above. An emoji's heart ends in a selector
-// that can't be seen.
-table Typed        | text: Str                         | is_allowed: Bool {
-  letter           | "Z"                               | true
-  accented         | "é"                               | true
-  at_sign          | "@"                               | true
-  long_word        | "ZZZZZZZZZZZZZZZZZZZZZZZZZZZZZZZ" | true
-  long_in_bytes    | "李李李李李李李李李李"            | true
-  space            | " "                               | true
-  tab              | "\t"                              | false
-  line_break       | "\n"                              | false
-  no_break_space   | "\u{A0}"                          | false
-  zero_width_space | "\u{200B}"                        | false
-  heart            | "\u{2764}\u{FE0F}"                | false
-  slash            | "/"                               | false
-}
-
-test "whatever is typed, it joins as logging in reads it, or the refusal says what to change" (
-  typed: List<Typed>,
-) with scenarios {
-  // Logging in ignores these at either end.
-  shows = typed.map(key => key is not (:space | :tab | :line_break))
-  kept = typed[(shows.find(true) else 0)..(shows.find_last_where(it => it) else -1) + 1]
-  (sent, name) = (typed.map(key => key.text).join(""), kept.map(key => key.text).join(""))
-
-  var faults = List<Text>()
-  if kept.is_empty() { faults.push("empty") }
-  if name.size > 64 { faults.push("too long") }
-  if kept.any(key => not key.is_allowed) { faults.push("a character that isn't allowed") }
-
-  with_server(() => {
-    if faults.is_empty() {
-      joined = post_join(sent)
-      expect joined.status() == 200 and joined.text_at("name") == name
-      expect post_login(sent).text_at("name") == name
-    } else {
-      complaint = complaint_about(sent)
-      expect faults.any(fault => complaint.contains(fault))
-    }
   })
 }
