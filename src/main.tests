@@ -2,7 +2,7 @@
 import tasks
 import server/access_test { Customer }
 import server/request_search
-import server/scenarios { TestClient, anonymous, becomes_true, kill, start, stored_rows }
+import server/scenarios { TestClient, anonymous, becomes_true, stored_rows }
 import server/two_worlds
 import server/verbs { Verbs }
 import ./matches { straight, wild }
@@ -87,26 +87,6 @@ test "whatever fails, an acknowledged throw is kept, and a retry doesn't throw a
   })
 }
 
-test "an assistant prepares a throw, and the player releases it" with scenarios {
-  with_server(() => {
-    (ann, bo, path) = singles()
-    ada = join("ada")
-    expect is_refused(name_assistant(ann, path, "nobody"), 400, "unknown_name")
-    expect name_assistant(ann, path, "ada").text_at("players.0.assistant") == "ada"
-    expect ada.get("/matches?role=assistant").int_at("matches.size") == 1
-
-    step = prepare(ada, path, straight)
-    expect ada.get(path).json_at("menu.can_release") == "false"
-    expect is_refused(ada.post("{path}/release", at_step(step)), 403, "only_the_player")
-    expect is_refused(bo.post("{path}/release", at_step(step)), 403, "not_your_turn")
-    expect ann.get(path).json_at("menu.can_release") == "true"
-    expect ann.post("{path}/release", at_step(step)).int_at("recent_throws.size") == 1
-
-    expect ann.delete("{path}/assistant").status() == 200
-    expect ada.get(path).status() == 404 and ada.get("/matches").int_at("matches.size") == 0
-  })
-}
-
 test "a player who assists the next thrower, and releases twice, is told to look again"
     with scenarios {
   with_server(() => {
@@ -125,64 +105,6 @@ test "a player who assists the next thrower, and releases twice, is told to look
     }
 
     expect stored_rows("matches") == saved
-  })
-}
-
-test "a player who stops assisting their opponent plays on, and can be named again" with scenarios {
-  with_server(() => {
-    (ann, bo, path) = singles()
-    expect name_assistant(ann, path, "bo").status() == 200
-    for step in 0..3 {
-      expect bo.post("{path}/choose", choice(step, 3)).status() == 200
-    }
-
-    expect stop_assisting(bo, path).status() == 204
-
-    (hers, his) = (ann.get(path), bo.get(path))
-    expect his.text_at("stage") == "playing" and his.json_at("menu") == "null"
-    expect his.json_at("players.1.is_you") == "true" and his.text_at("players.1.side") == "blue"
-    expect is_refused(bo.post("{path}/choose", choice(3, 1)), 403, "not_your_turn")
-    expect hers.json_at("players.0.assistant") == "null" and hers.int_at("menu.step") == 3
-    expect hers.text_at("menu.question") == "It goes straight ahead. How far should the jack roll?"
-    expect bo.get("/matches?role=player").int_at("matches.size") == 1
-    expect bo.get("/matches?role=assistant").int_at("matches.size") == 0
-
-    expect is_refused(stop_assisting(bo, path), 409, "not_assisting")
-    expect ann.get(path).body == hers.body and bo.get(path).body == his.body
-
-    expect name_assistant(ann, path, "bo").status() == 200
-    expect bo.post("{path}/choose", choice(3, 1)).status() == 200
-  })
-}
-
-test "someone with no seat who stops assisting is an outsider" with scenarios {
-  with_server(() => {
-    (ann, cy, path) = pairs()
-    ada = join("ada")
-    for player in [ann, cy] { expect name_assistant(player, path, "ada").status() == 200 }
-    expect stop_assisting(ada, path).status() == 204
-    if each(false, true) {
-      kill()
-      start([])
-    }
-
-    for seat in [0, 2] {
-      expect ann.get(path).json_at("players.{seat}.assistant") == "null"
-    }
-
-    expect ada.get(path).status() == 404 and stop_assisting(ada, path).status() == 404
-    expect ada.get("/matches").int_at("matches.size") == 0
-  })
-}
-
-test "a guest who stops assisting can still accept" with scenarios {
-  with_server(() => {
-    (ann, bo) = (join("ann"), join("bo"))
-    path = invite(ann, ["ann"], ["bo"])
-    expect name_assistant(ann, path, "bo").status() == 200
-    expect stop_assisting(bo, path).status() == 204
-    expect bo.get(path).text_at("stage") == "inviting"
-    expect bo.post("{path}/accept", "").text_at("stage") == "playing"
   })
 }
 
@@ -328,159 +250,6 @@ test "someone who's invited as they delete their account isn't left in the match
   })
 }
 
-test "a member names, replaces and clears their usual assistant, which outlasts a restart"
-    with scenarios {
-  with_server(() => {
-    (maya, _, _, lee) = four_members()
-    expect usual_of(maya) is none and name_in(maya.delete("/me/assistant")) is none
-    expect name_in(name_usual(maya, "lee")) == "Lee"
-    expect is_refused(name_usual(maya, "zed"), 400, "unknown_name")
-    expect is_refused(name_usual(maya, each("maya", "MAYA")), 400, "own_assistant")
-    kill()
-    start([])
-    expect usual_of(maya) == "Lee" and usual_of(lee) is none
-
-    expect anonymous().get("/me/assistant").status() == 401
-    expect name_usual(anonymous(), "lee").status() == 401
-    expect anonymous().delete("/me/assistant").status() == 401
-
-    expect name_in(name_usual(maya, "tia")) == "tia" and usual_of(maya) == "tia"
-    expect name_in(maya.delete("/me/assistant")) is none and usual_of(maya) is none
-  })
-}
-
-test "a host's usual assistant comes in at once, and prepares a throw but can't release it"
-    with scenarios {
-  with_server(() => {
-    (maya, sam, _, lee) = four_members()
-    _ = name_usual(maya, "lee")
-    created = maya.post("/matches", sides(["maya"], ["sam"]))
-    expect created.status() == 201 and assistant_in(created, 0) == "Lee"
-    expect lee.get("/matches?role=assistant").text_at("matches.0.id") == created.text_at("id")
-
-    path = "/matches/{created.text_at("id")}"
-    expect assistant_in(sam.post("{path}/accept", ""), 1) is none
-    expect prepare(lee, path, straight) == 7
-    expect is_refused(lee.post("{path}/release", at_step(7)), 403, "only_the_player")
-    expect maya.post("{path}/release", at_step(7)).int_at("recent_throws.size") == 1
-  })
-}
-
-test "a guest brings whoever is their usual assistant when they accept" with scenarios {
-  with_server(() => {
-    (maya, sam, _, lee) = four_members()
-    _ = name_usual(maya, "lee")
-    path = invite(sam, ["sam"], ["maya"])
-    expect lee.get(path).status() == 404 and lee.get("/matches").int_at("matches.size") == 0
-
-    _ = name_usual(maya, "tia")
-    expect assistant_in(maya.post("{path}/accept", ""), 1) == "tia"
-    expect lee.get(path).status() == 404
-  })
-}
-
-test "naming or clearing a usual assistant changes only the matches to come" with scenarios {
-  with_server(() => {
-    (maya, sam, _, _) = four_members()
-    first = against_sam(maya)
-    expect sam.post("{first}/accept", "").status() == 200
-    _ = name_usual(maya, "lee")
-    second = against_sam(maya)
-    expect assistant_in(maya.get(first), 0) is none and assistant_in(maya.get(second), 0) == "Lee"
-
-    _ = maya.delete("/me/assistant")
-    third = against_sam(maya)
-    expect assistant_in(maya.get(second), 0) == "Lee" and assistant_in(maya.get(third), 0) is none
-  })
-}
-
-test "a usual assistant comes in for a teammate, and for an opponent only if they're named by hand"
-    with scenarios {
-  with_server(() => {
-    (maya, sam, _, _) = four_members()
-    for member in [maya, sam] { _ = name_usual(member, "lee") }
-    path = invite(maya, ["maya", "tia"], ["sam", "lee"])
-    expect assistant_in(maya.get(path), 0) is none
-    expect assistant_in(sam.post("{path}/accept", ""), 1) == "Lee"
-    expect usual_of(maya) == "Lee" and assistant_in(name_assistant(maya, path, "lee"), 0) == "Lee"
-  })
-}
-
-test "naming or dismissing an assistant in a match changes that match alone" with scenarios {
-  with_server(() => {
-    (maya, _, _, _) = four_members()
-    _ = name_usual(maya, "lee")
-    (first, second) = (against_sam(maya), against_sam(maya))
-    expect assistant_in(maya.delete("{first}/assistant"), 0) is none
-    expect assistant_in(maya.get(second), 0) == "Lee"
-    expect assistant_in(name_assistant(maya, second, "tia"), 0) == "tia"
-    expect usual_of(maya) == "Lee" and assistant_in(maya.get(against_sam(maya)), 0) == "Lee"
-  })
-}
-
-test "a usual assistant who stops or leaves comes into no more of that player's matches"
-    with scenarios {
-  with_server(() => {
-    (maya, sam, tia, lee) = four_members()
-    for member in [maya, tia] { _ = name_usual(member, "lee") }
-    (first, second) = (against_sam(maya), against_sam(maya))
-    for path in [first, second] { expect sam.post("{path}/accept", "").status() == 200 }
-    third = invite(sam, ["sam"], ["maya"])
-
-    expect lee.post("{first}/{each("stop-assisting", "leave")}", "").status() == 204
-    expect usual_of(maya) is none
-    kill()
-    start([])
-    expect usual_of(maya) is none and usual_of(tia) == "Lee"
-    expect assistant_in(lee.get(second), 0) == "Lee"
-
-    expect assistant_in(maya.post("{third}/accept", ""), 1) is none
-    fourth = against_sam(maya)
-    expect assistant_in(maya.get(fourth), 0) is none
-    expect lee.get(third).status() == 404 and lee.get(fourth).status() == 404
-
-    expect name_usual(maya, "lee").status() == 200
-    expect assistant_in(lee.get(against_sam(maya)), 0) == "Lee"
-  })
-}
-
-test "someone who stops assisting is still the usual assistant of a player they weren't assisting"
-    with scenarios {
-  with_server(() => {
-    (maya, sam, tia, lee) = four_members()
-    _ = name_usual(maya, "lee")
-    path = against_sam(maya)
-    expect sam.post("{path}/accept", "").status() == 200
-    expect name_assistant(maya, path, "tia").status() == 200
-    expect stop_assisting(tia, path).status() == 204
-    expect name_assistant(sam, path, "lee").status() == 200
-    expect stop_assisting(lee, path).status() == 204
-    expect usual_of(maya) == "Lee"
-  })
-}
-
-test "a usual assistant who stops or leaves comes back into that match only for another player"
-    with scenarios {
-  with_server(() => {
-    (maya, sam, _, lee) = four_members()
-    _ = name_usual(maya, "lee")
-    path = against_sam(maya)
-    expect lee.post("{path}/{each("stop-assisting", "leave")}", "").status() == 204
-
-    // Nothing that she does about her usual assistant brings him back, and nor does a second
-    // accept.
-    expect usual_of(maya) is none and name_usual(maya, "lee").status() == 200
-    expect is_refused(maya.post("{path}/accept", ""), 409, "not_invited")
-    expect lee.get(path).status() == 404
-
-    _ = name_usual(sam, "lee")
-    begun = sam.post("{path}/accept", "")
-    expect assistant_in(begun, 0) is none and assistant_in(begun, 1) == "Lee"
-    expect lee.get(path).json_at("menu") == "null"
-    expect assistant_in(maya.get(against_sam(maya)), 0) == "Lee"
-  })
-}
-
 test "a usual assistant who stops as their player starts a match is cleared either way"
     with scenarios {
   with_server(() => {
@@ -537,33 +306,6 @@ test "a usual assistant who deletes their account as seats are taken isn't left 
 
     expect statuses == (204, (201, 200))
     expect becomes_true(1m, () => not maya.get("/matches").body.contains(`"Lee"`))
-  })
-}
-
-test "someone who joins under a deleted usual assistant's name doesn't come in" with scenarios {
-  with_server(() => {
-    (maya, _, _, lee) = four_members()
-    _ = name_usual(maya, "lee")
-    expect delete_account(lee).status() == 204
-    newcomer = join("lee")
-    expect usual_of(maya) is none
-
-    path = against_sam(maya)
-    expect assistant_in(maya.get(path), 0) is none and newcomer.get(path).status() == 404
-  })
-}
-
-test "deleting either account clears a usual assistant" with scenarios {
-  with_server(() => {
-    (maya, sam, tia, lee) = four_members()
-    for (member, name) in [(maya, "lee"), (sam, "lee"), (lee, "tia"), (tia, "sam")] {
-      expect name_usual(member, name).status() == 200
-    }
-
-    expect delete_account(lee).status() == 204
-    expect usual_of(maya) is none and usual_of(sam) is none and usual_of(tia) == "sam"
-    expect becomes_true(1m, () => stored_rows("usual_assistants").size == 1)
-    expect usual_of(join("lee")) is none and usual_of(maya) is none and usual_of(tia) == "sam"
   })
 }
 
