@@ -1,3 +1,5 @@
+import ./helpers { at_mm }
+
 // A court whose jack is on the cross, with balls at these distances from it in millimetres.
 pub fn court_with(red: [Int], blue: [Int]) -> Court {
   var court = Court { jack: Piece { spot: cross, softness: :medium } }
@@ -37,8 +39,6 @@ test "a gap is measured between the balls' surfaces, and rounded down" {
   expect cross.gap_mm(Spot { x: cross.x, y: cross.y + diameter + 999 }) == 0
   expect cross.gap_mm(Spot { x: cross.x - 300_000, y: cross.y + 400_000 }) == 414
 }
-
-fn at_mm(x: Int, y: Int) -> Spot { Spot { x: x * millimetre, y: y * millimetre } }
 
 test "a ball that touches a line is out" {
   expect at_mm(44, 0).is_in_play() and at_mm(5_956, 9_956).is_in_play()

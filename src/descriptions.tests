@@ -1,5 +1,6 @@
 import ./court { court_with }
-import ./matches { Person, make, started, straight, wild }
+import ./helpers { straight, wild }
+import ./matches { Person, make, started }
 import ./rolling { Throw }
 
 test "an invitation says who hasn't accepted" {
@@ -10,8 +11,8 @@ test "an invitation says who hasn't accepted" {
 
 test "a visit tells the turn, the score, the last throw and the court" {
   var singles = started("ann", "bo", 4)
-  make(edit singles, straight)
-  make(edit singles, Throw { ..straight, strength: 45 })
+  make(edit singles, straight())
+  make(edit singles, straight(45))
   make(edit singles, Throw { direction: -9, strength: 53, softness: :soft })
 
   expect of_match(singles, "ann") == [
@@ -30,8 +31,8 @@ test "a visit tells the turn, the score, the last throw and the court" {
 test "a finished end is still described, until the next jack is in play" {
   end_count = each(1, 2)
   var singles = started("ann", "bo", end_count)
-  make(edit singles, straight)
-  make(edit singles, Throw { ..straight, strength: 45 })
+  make(edit singles, straight())
+  make(edit singles, straight(45))
   for _ in 0..6 { make(edit singles, wild) }
   expect of_match(singles, "bo").last()
     == "Red has 5 balls left, and blue has no balls left and is skipped."
@@ -78,9 +79,7 @@ test "a throw's report names all that it disturbed" {
 test "a jack that's missed, or knocked out, is reported" {
   var singles = started("ann", "bo")
   make(edit singles, wild)
-  for strength in [95, 130] {
-    make(edit singles, Throw { direction: 0, strength, softness: :hard })
-  }
+  for strength in [95, 130] { make(edit singles, straight(strength, :hard)) }
 
   told = of_recent_throws(singles.seats, singles.game)
   expect told[0]
@@ -92,7 +91,7 @@ test "a jack that's missed, or knocked out, is reported" {
 
 test "someone who has left is no longer named" {
   var singles = started("ann", "bo")
-  make(edit singles, straight)
+  make(edit singles, straight())
   singles.leave("ann")
   told = of_match(singles, "bo")
   expect told[0] == "Blue has won, because red left the match."

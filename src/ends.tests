@@ -1,9 +1,6 @@
 import ./court { Softness, court_with, diameter, metre }
-import ./rolling { Direction, Strength }
-
-fn aim(direction: Direction, strength: Strength, softness: Softness = :medium) -> Throw {
-  Throw { direction, strength, softness }
-}
+import ./helpers { any_overlap, straight, wild }
+import ./rolling { Strength }
 
 // Red's and blue's distances from the jack and their balls left, and the side that threw last.
 fn turn(
@@ -29,28 +26,30 @@ test turn {
 
 test "whoever places the jack also throws the first ball" {
   var end = End(1)
-  expect end.next_side() == :blue and end.play(4, aim(0, 50)) == :jack_placed
+  expect end.next_side() == :blue and end.play(4, straight(50)) == :jack_placed
   expect end.next_side() == :blue and end.blue_left == 6
 }
 
 test "a jack that's short or out passes to the other side" {
   var end = End(0)
-  expect end.play(3, each(aim(0, 12), aim(0, 130), aim(-60, 60))) == :jack_missed
+  expect end.play(3, each(straight(12), straight(130), Throw { ..straight(60), direction: -60 }))
+    == :jack_missed
   expect end.court is none and end.next_side() == :blue
-  expect end.play(4, aim(0, 50)) == :jack_placed and end.next_side() == :blue
+  expect end.play(4, straight(50)) == :jack_placed and end.next_side() == :blue
 }
 
 test "a ball that goes out is used up, and its side throws again" {
   var end = End(0)
-  _ = end.play(3, aim(0, 50))
-  expect end.play(3, aim(-62, 100)) is :ball(outcome) and outcome.distance_mm is none
+  _ = end.play(3, straight(50))
+  expect end.play(3, Throw { ..wild, strength: 100 }) is :ball(outcome)
+    and outcome.distance_mm is none
   expect end.red_left == 5 and end.next_side() == :red
 }
 
 test "a jack that's knocked out goes on the cross" {
   var end = End(0)
-  _ = end.play(3, aim(0, 95, :hard))
-  expect end.play(3, aim(0, 130, :hard)) is :ball(outcome) and outcome.jack == :put_back
+  _ = end.play(3, straight(95, :hard))
+  expect end.play(3, straight(130, :hard)) is :ball(outcome) and outcome.jack == :put_back
   expect end.court?.jack.spot == cross
 }
 
@@ -67,20 +66,18 @@ data Attempt { nudge: Nudge, strength: Strength, softness: Softness }
 
 test "an end takes six balls a side, and keeps track of each one" (attempts: [Attempt; 12]) {
   var end = End(0), gone = 0
-  _ = end.play(3, aim(0, 45))
+  _ = end.play(3, straight(45))
   for thrown, attempt in attempts {
     expect end.next_side() is not none
-    :ball(outcome) = end.play(3, aim(attempt.nudge, attempt.strength, attempt.softness))
-      else panic("the jack is in play")
+    throw = Throw { ..straight(attempt.strength, attempt.softness), direction: attempt.nudge }
+    :ball(outcome) = end.play(3, throw) else panic("the jack is in play")
     gone += outcome.knocked_out.size + if outcome.distance_mm is none { 1 } else { 0 }
 
     court = end.court else panic("the jack is in play")
     expect court.balls.size + gone == thrown + 1 and court.jack.spot.suits_jack()
     expect Set.of(court.balls.map(ball => (ball.side.name, ball.number))).size == court.balls.size
     spots = court.balls.map(ball => ball.piece.spot) + [court.jack.spot]
-    for index, spot in spots {
-      expect spot.is_in_play() and not spots[..index].any(other => other.overlaps(spot))
-    }
+    expect spots.all(spot => spot.is_in_play()) and not any_overlap(spots)
   }
 
   expect end.next_side() is none

@@ -1,17 +1,14 @@
 import random
 import ./court { Softness }
-
-const wild = Throw { direction: -62, strength: 130, softness: :medium }
-
-fn straight(strength: Int) -> Throw { Throw { direction: 0, strength, softness: :soft } }
+import ./helpers { straight, wild }
 
 // Plays an end in which the only balls that stay in play are this many of one side's.
 fn Game.play_end(edit self, side: Side, points: Int) {
-  @play(0, 3, straight(60))
+  @play(0, 3, straight(60, :soft))
   for _ in 0..12 {
     thrown = 6 - @end.balls_left(side)
     is_scoring = @end.next_side() == side and thrown < points
-    @play(0, 3, if is_scoring { straight(55 - 5 * thrown) } else { wild })
+    @play(0, 3, if is_scoring { straight(55 - 5 * thrown, :soft) } else { wild })
   }
 }
 
@@ -61,7 +58,7 @@ fn earned(court: Court, side: Side) -> Int {
 test "a crowded game agrees with a plain referee" (seed: u64) {
   var rng = random.new(seed), game = Game(3), red = 0, blue = 0
   for end in 0..3 {
-    game.play(0, 3, straight(40))
+    game.play(0, 3, straight(40, :soft))
     var left = [6, 6], last = Side.all[end % 2]
     for thrown in 0..12 {
       court = game.end.court else panic("the jack is in play")

@@ -1,8 +1,5 @@
 import ./court { Ball }
-
-fn piece(x_mm: Int, y_mm: Int) -> Piece {
-  Piece { spot: Spot { x: x_mm * millimetre, y: y_mm * millimetre }, softness: :medium }
-}
+import ./helpers { piece, straight }
 
 // The jack is 5 m straight ahead of box 3, and blue 1 is a metre short of it and a little to the
 // left.
@@ -38,10 +35,8 @@ test "a player is warned before they waste the jack" {
   expect empty.for_directions(Span { low: 0, high: 0 }) is none
   expect empty.for_strengths(0, Span { low: 6, high: 10 }) == "Too short for the jack."
   expect empty.for_strengths(0, Span { low: 6, high: 30 }) is none
-  expect empty.for_throw(Throw { direction: 0, strength: 10, softness: :soft })
-    == "It will stop too short for the jack."
-  expect empty.for_throw(Throw { direction: 0, strength: 130, softness: :soft })
-    == "It will go out."
+  expect empty.for_throw(straight(10, :soft)) == "It will stop too short for the jack."
+  expect empty.for_throw(straight(130, :soft)) == "It will go out."
 }
 
 type Across = Int where 44 <= it <= 5_956

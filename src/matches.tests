@@ -1,4 +1,5 @@
 import ./drafts { options_for }
+import ./helpers { straight, wild }
 import ./rolling { Throw }
 
 fn people(names: Str) -> List<Person> { names.words().map(name => Person { id: name, name }) }
@@ -67,14 +68,11 @@ pub fn make(edit contest: Match, throw: Throw) {
   contest.release(name, contest.step)
 }
 
-pub const straight = Throw { direction: 0, strength: 50, softness: :medium }
-pub const wild = Throw { direction: -62, strength: 130, softness: :medium }
-
 test "teammates share their side's balls, and the jack moves along the seats" {
   var teams = started("a c e", "b d f", 3), order = List<Text>()
   while teams.stage() == :playing {
     order.push(name_up(teams))
-    make(edit teams, if teams.game.end.court is none { straight } else { wild })
+    make(edit teams, if teams.game.end.court is none { straight() } else { wild })
   }
 
   expect order.chunks(13).map(end => end.join(""))
@@ -89,7 +87,7 @@ test "the players stand in the middle boxes" {
 
 test "only the player who's up can choose, go back or release" {
   var pairs = started("ann cy", "bo di")
-  prepare(edit pairs, "ann", straight)
+  prepare(edit pairs, "ann", straight())
   other = each("cy", "bo", "eve")
   expect pairs.choose(other, pairs.step, 1) fails :not_your_turn
   expect pairs.go_back(other, pairs.step) fails :not_your_turn
@@ -115,7 +113,7 @@ test "a repeated press counts once, and an unfinished throw can't be released" {
 
 test "a shortcut that isn't on the current list is refused, though an old step comes first" {
   var singles = started("ann", "bo")
-  make(edit singles, straight)
+  make(edit singles, straight())
   name = each("knock", "left", "Jack", "jack ", "", "release")
   expect singles.take_shortcut("ann", 7, name) fails :old_step
   expect singles.take_shortcut("ann", 8, name) fails :no_such_option
@@ -134,16 +132,16 @@ pub fn assisted() -> Match {
 
 test "an assistant prepares the same throw as the player would, but can't release it" {
   var helped = assisted(), alone = assisted()
-  prepare(edit helped, "ada", straight)
+  prepare(edit helped, "ada", straight())
   expect helped.release("ada", helped.step) fails :only_the_player
   helped.release("ann", helped.step)
-  make(edit alone, straight)
+  make(edit alone, straight())
   expect helped == alone
 }
 
 test "a throw that the assistant has changed isn't released on the strength of an earlier look" {
   var pairs = assisted()
-  prepare(edit pairs, "ann", straight)
+  prepare(edit pairs, "ann", straight())
   seen = pairs.step
   pairs.go_back("ada", seen)
   pairs.choose("ada", seen + 1, 3)
@@ -179,8 +177,8 @@ fn pairs_at(stage: Stage) -> Match {
   if stage is :inviting | :called_off { return pairs }
 
   for guest in ["bo", "cy", "di"] { pairs.accept(guest) }
-  for _ in 0..2 { make(edit pairs, straight) }
-  prepare(edit pairs, name_up(pairs), straight)
+  for _ in 0..2 { make(edit pairs, straight()) }
+  prepare(edit pairs, name_up(pairs), straight())
   if stage == :playing { return pairs }
 
   pairs.release(name_up(pairs), pairs.step)
@@ -211,12 +209,12 @@ test "a match is called off if anyone leaves before it begins" {
 
 test "a teammate takes over from a player who leaves, and starts their own throw" {
   var pairs = assisted()
-  prepare(edit pairs, "ada", straight)
+  prepare(edit pairs, "ada", straight())
   pairs.leave("ann")
   expect name_up(pairs) == "cy" and pairs.draft == Draft()
   expect not pairs.includes("ann") and not pairs.includes("ada")
 
-  make(edit pairs, straight)
+  make(edit pairs, straight())
   for _ in 0..6 {
     expect name_up(pairs) == "cy"
     make(edit pairs, wild)
@@ -227,7 +225,7 @@ test "a teammate takes over from a player who leaves, and starts their own throw
 
 test "a teammate who takes over gets neither the leaver's shortcut nor their last throw" {
   var pairs = assisted()
-  make(edit pairs, straight)
+  make(edit pairs, straight())
   pairs.take_shortcut("ada", pairs.step, "last")
   pairs.leave("ann")
   expect name_up(pairs) == "cy" and pairs.draft == Draft()
@@ -236,7 +234,7 @@ test "a teammate who takes over gets neither the leaver's shortcut nor their las
 
 test "someone else's leaving doesn't disturb a player who's choosing" {
   var pairs = assisted()
-  prepare(edit pairs, "ann", straight)
+  prepare(edit pairs, "ann", straight())
   step = pairs.step
   leaver = each("ada", "cy", "bo")
   pairs.leave(leaver)
@@ -252,7 +250,7 @@ test "a side forfeits once all its players have left, unless the match is alread
   expect pairs.stage() == :forfeited and pairs.winner() == :blue and pairs.seat_up() is none
 
   var singles = started("ann", "bo")
-  for _ in 0..2 { make(edit singles, straight) }
+  for _ in 0..2 { make(edit singles, straight()) }
   for _ in 0..11 { make(edit singles, wild) }
   singles.leave("ann")
   expect singles.stage() == :finished and singles.winner() == :red

@@ -1,5 +1,6 @@
 import random
-import ./matches { make, name_up, prepare, started, straight, wild }
+import ./helpers { straight, wild }
+import ./matches { make, name_up, prepare, started }
 import ./rolling { Throw }
 
 // The menu that Ann gets after these choices.
@@ -42,7 +43,7 @@ test "only the player who's up gets a menu" {
 
 test "following the hints leads to the jack" {
   var singles = started("ann", "bo")
-  make(edit singles, straight)
+  make(edit singles, straight())
   for wanted in [
     "Toward the jack", "Toward the jack", "Meets the jack", "As far as the jack",
     "As far as the jack", "As far as the jack", "Nudges",
@@ -58,7 +59,7 @@ test "following the hints leads to the jack" {
 
 test "a shortcut's label says what it does, and gives the whole throw" {
   var singles = started("ann", "bo")
-  for throw in [straight, Throw { ..straight, strength: 48 }, wild] { make(edit singles, throw) }
+  for throw in [straight(), straight(48), wild] { make(edit singles, throw) }
   menu = for_viewer(singles, "bo") else panic("Bo is up")
   expect menu.shortcuts.map(shortcut => "{shortcut.name} | {shortcut.label} | {shortcut.hint}") == [
     "jack | Roll up to the jack: 11 degrees left, rolling 5.1 m, soft | It will hit red 1 after 4.85 m.",
@@ -102,7 +103,7 @@ test "through a match, each shortcut does as it says, can be undone and rolls as
   while contest.stage() == :playing {
     name = name_up(contest)
     if contest.shortcuts().is_empty() or rng.below(4) == 0 {
-      prepare(edit contest, name, Throw { ..straight, direction: rng.below(41) - 20 })
+      prepare(edit contest, name, Throw { ..straight(), direction: rng.below(41) - 20 })
     }
 
     for _ in 0..=rng.below(3) {

@@ -1,14 +1,7 @@
 import math { tau }
 import random
 import ./court { diameter }
-
-fn piece(x_mm: Int, y_mm: Int, softness: Softness = :medium) -> Piece {
-  Piece { spot: Spot { x: x_mm * millimetre, y: y_mm * millimetre }, softness }
-}
-
-fn straight(strength: Strength, softness: Softness = :medium) -> Throw {
-  Throw { direction: 0, strength, softness }
-}
+import ./helpers { any_overlap, piece, straight }
 
 fn is_near(spot: Spot?, x_mm: F64, y_mm: F64, within_mm: F64) -> Bool {
   found = spot else return false
@@ -96,6 +89,9 @@ fn cluster(seed: u64) -> List<Piece> {
   )
 }
 
+// Where the balls that weren't put out came to rest.
+fn Landing.spots(self) -> List<Spot> { (@others + [@thrown]).filter_map(spot => spot) }
+
 type Narrow = Int where -4 <= it <= 4
 
 test "a throw into a cluster leaves no overlap, and moves no ball farther than it could roll itself" (
@@ -106,10 +102,7 @@ test "a throw into a cluster leaves no overlap, and moves no ball farther than i
 ) {
   pieces = cluster(seed)
   landing = roll(pieces, 3, Throw { direction, strength, softness })
-  spots = (landing.others + [landing.thrown]).filter_map(spot => spot)
-  for index, spot in spots {
-    expect spot.is_in_play() and not spots[..index].any(other => other.overlaps(spot))
-  }
+  expect landing.spots().all(spot => spot.is_in_play()) and not any_overlap(landing.spots())
 
   var moved = 0
   for index, spot in landing.others {
@@ -258,9 +251,7 @@ test "however balls touch, they carry on a throw's momentum and never overlap" (
       expect left_mm / balls - 2 * balls <= travel <= left_mm
     }
 
-    landing = roll(pieces, 3, throw)
-    spots = (landing.others + [landing.thrown]).filter_map(spot => spot)
-    for at, spot in spots { expect not spots[..at].any(other => other.overlaps(spot)) }
+    expect not any_overlap(roll(pieces, 3, throw).spots())
   }
 }
 

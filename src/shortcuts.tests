@@ -1,7 +1,8 @@
 import random
-import ./court { Piece, Spot, court_with, millimetre }
+import ./court { Spot, court_with, millimetre }
 import ./drafts { Span }
-import ./matches { Match, make, name_up, prepare, started, straight, wild }
+import ./helpers { piece, straight, wild }
+import ./matches { Match, make, name_up, prepare, started }
 
 fn throw_of(contest: Match, kind: Kind) -> Throw? {
   contest.shortcuts().first_where(shortcut => shortcut.kind == kind)?.throw
@@ -12,9 +13,9 @@ fn kinds(contest: Match) -> List<Kind> { contest.shortcuts().map(shortcut => sho
 test "each way to start a throw is offered once it applies, until something is chosen" {
   var singles = started("ann", "bo")
   expect kinds(singles).is_empty()
-  make(edit singles, straight)
+  make(edit singles, straight())
   expect kinds(singles) == [:jack, :last]
-  make(edit singles, Throw { ..straight, strength: 48 })
+  make(edit singles, straight(48))
   expect kinds(singles) == [:jack, :knock]
   make(edit singles, wild)
   expect kinds(singles) == [:jack, :knock, :last]
@@ -23,10 +24,6 @@ test "each way to start a throw is offered once it applies, until something is c
     singles.choose("bo", singles.step, 3)
     expect kinds(singles).is_empty()
   }
-}
-
-fn piece(x_mm: Int, y_mm: Int) -> Piece {
-  Piece { spot: Spot { x: x_mm * millimetre, y: y_mm * millimetre }, softness: :medium }
 }
 
 // Whether no other whole degree points closer to the spot. This uses no inverse tangent.
@@ -96,7 +93,7 @@ test "a missed jack is its thrower's last throw, even with no jack in play" {
   var singles = started("ann", "bo")
   make(edit singles, wild)
   expect kinds(singles).is_empty()
-  make(edit singles, Throw { ..straight, strength: 6 })
+  make(edit singles, straight(6))
   expect singles.shortcuts() == [Shortcut { kind: :last, throw: wild }]
 }
 
@@ -104,14 +101,14 @@ test "a missed jack is its thrower's last throw, even with no jack in play" {
 test "the last throw is found after the longest wait that a player can have" {
   var teams = started("a c e", "b d f", 2)
   own = Throw { ..wild, strength: 129 }
-  make(edit teams, straight)
+  make(edit teams, straight())
   for throw in [wild, wild, wild, own] { make(edit teams, throw) }
 
   // Eight balls finish the end. Then come four missed jacks, F's jack, six blue balls and E's ball.
   var waited = 0
   while name_up(teams) != "a" or teams.game.end.court is none {
     is_placing = teams.game.end.court is none and name_up(teams) == "f"
-    make(edit teams, if is_placing { straight } else { wild })
+    make(edit teams, if is_placing { straight() } else { wild })
     waited += 1
   }
 
@@ -139,7 +136,7 @@ test "the last throw is always the player's own, whoever misses the jack or leav
 
 fn adjustments_to(direction: Direction, strength: Strength) -> List<Kind> {
   var singles = started("ann", "bo")
-  make(edit singles, straight)
+  make(edit singles, straight())
   prepare(edit singles, "ann", Throw { direction, strength, softness: :soft })
   kinds(singles)
 }
@@ -157,6 +154,5 @@ test "softness goes round" {
     (Softness.medium, Softness.hard),
     (Softness.hard, Softness.soft),
   )
-  expect adjusted(Throw { ..straight, softness: from }, :softness)
-    == Throw { ..straight, softness: to }
+  expect adjusted(straight(softness: from), :softness) == straight(softness: to)
 }

@@ -1,8 +1,7 @@
 // These tests break each rule in `State.rules` on purpose. The routes never do, so nothing else
 // would notice if a rule were weakened or removed.
-import ./matches {
-  Person, assisted, make, prepare, started, straight, wild, with_draft, with_seats, with_step,
-}
+import ./helpers { straight, wild }
+import ./matches { Person, assisted, make, prepare, started, with_draft, with_seats, with_step }
 import ./rolling { Throw }
 
 fn person(name: Str) -> Person { Person { id: name, name } }
@@ -93,7 +92,7 @@ test "seats can't be swapped, added or taken away" {
 
 test "the loser can leave a finished match, but can't call it off" {
   var lost = started("ann", "bo")
-  for _ in 0..2 { make(edit lost, straight) }
+  for _ in 0..2 { make(edit lost, straight()) }
   for _ in 0..11 { make(edit lost, wild) }
   expect lost.winner() == :red
   expect allowed_for(lost, with_seat(lost, 1, :vacated)) == ["bo"]
@@ -105,7 +104,12 @@ test "a new match is unplayed, and seats only its host" {
   expect allowed_for(none, started("ann", "bo")).is_empty()
 
   var begun = started("ann", "bo")
-  if each(true, false) { make(edit begun, straight) } else { prepare(edit begun, "ann", straight) }
+  if each(true, false) {
+    make(edit begun, straight())
+  } else {
+    prepare(edit begun, "ann", straight())
+  }
+
   expect allowed_for(none, with_seats(begun, invitation().seats)).is_empty()
 }
 
@@ -122,27 +126,27 @@ fn released(throw: Throw) -> Match {
 }
 
 test "only the player who's up can change the court or the score" {
-  (was, now) = (prepared(straight), released(straight))
+  (was, now) = (prepared(straight()), released(straight()))
   expect is_allowed("ann", was, now)
   expect not is_allowed(each("ada", "cy", "bo"), was, now)
 }
 
 test "a last choice can't throw by itself" {
-  var was = prepared(straight)
+  var was = prepared(straight())
   was.go_back("ann", was.step)
-  expect allowed_for(was, with_step(released(straight), was.step + 2)).is_empty()
-  expect allowed_for(assisted(), released(straight)).is_empty()
+  expect allowed_for(was, with_step(released(straight()), was.step + 2)).is_empty()
+  expect allowed_for(assisted(), released(straight())).is_empty()
 }
 
 test "a release makes the throw that was prepared, and uses it up" {
-  was = prepared(straight)
+  was = prepared(straight())
   expect allowed_for(was, released(wild)).is_empty()
-  expect allowed_for(was, with_draft(released(straight), was.draft)).is_empty()
+  expect allowed_for(was, with_draft(released(straight()), was.draft)).is_empty()
 }
 
 test "the step moves on with the throw, and never back" {
-  was = prepared(straight)
-  now = each(released(straight), prepared(wild))
+  was = prepared(straight())
+  now = each(released(straight()), prepared(wild))
   expect allowed_for(was, with_step(now, was.step)).is_empty()
   expect allowed_for(was, with_step(was, was.step - 1)).is_empty()
   expect allowed_for(was, with_step(was, was.step + 1)) == ["ann", "ada"]
@@ -151,13 +155,13 @@ test "the step moves on with the throw, and never back" {
 test "only the player or their assistant can change a prepared throw" {
   was = assisted()
   var now = copy was
-  prepare(edit now, "ann", straight)
+  prepare(edit now, "ann", straight())
   expect is_allowed("ann", was, now) and is_allowed("ada", was, now)
   expect not is_allowed(each("cy", "bo"), was, now)
 }
 
 test "a prepared throw never passes to another player" {
-  was = prepared(straight)
+  was = prepared(straight())
   expect allowed_for(was, with_seat(was, 0, :vacated)).is_empty()
 
   var left = copy was

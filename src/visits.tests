@@ -1,5 +1,6 @@
 import json
-import ./matches { Person, assisted, make, started, straight, wild }
+import ./helpers { straight, wild }
+import ./matches { Person, assisted, make, started }
 
 test "a visit lists each seat, and says which is the viewer's and who's up" {
   var pairs = assisted()
@@ -24,7 +25,7 @@ test "a guest is shown by name and not by id, and hasn't accepted" {
 
 test "a match in which every ball goes out is a draw" {
   var singles = started("ann", "bo")
-  make(edit singles, straight)
+  make(edit singles, straight())
   for _ in 0..12 { make(edit singles, wild) }
   visit = Visit("m", singles, "ann")
   expect visit.stage == :finished and visit.winner is none and visit.menu is none

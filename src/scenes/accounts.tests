@@ -1,7 +1,7 @@
 // Joining, logging in and deleting an account. The rules for a name are in names.tests.
 import server/scenarios { anonymous, as_user, becomes_true, day, move_clock, wait }
+import ../helpers { straight }
 import ../main { with_server }
-import ../matches { straight }
 import ./requests { delete_account, join, log_in, make, post_join, post_login, singles }
 
 // --- Logging in ---
@@ -54,7 +54,7 @@ test "at any age of a login, a wrong or missing password is refused as it is aft
 test "deleting an account leaves its matches, and takes its name out of them" with scenarios {
   with_server(() => {
     (ann, bo, path) = singles()
-    _ = make(ann, path, straight)
+    _ = make(ann, path, straight())
     wait(day)
     expect ann.delete("/me").status() == 403
     expect delete_account(ann).status() == 204

@@ -1,7 +1,7 @@
 // The assistant whom a player names in one match.
 import server/scenarios { kill, start }
+import ../helpers { straight }
 import ../main { with_server }
-import ../matches { straight }
 import ./requests {
   at_step, choice, invite, is_refused, join, name_assistant, pairs, prepare, singles,
   stop_assisting,
@@ -17,7 +17,7 @@ test "an assistant prepares a throw, and the player releases it" with scenarios 
     expect name_assistant(ann, path, "ada").text_at("players.0.assistant") == "ada"
     expect ada.get("/matches?role=assistant").int_at("matches.size") == 1
 
-    step = prepare(ada, path, straight)
+    step = prepare(ada, path, straight())
     expect ada.get(path).json_at("menu.can_release") == "false"
     expect is_refused(ada.post("{path}/release", at_step(step)), 403, "only_the_player")
     expect is_refused(bo.post("{path}/release", at_step(step)), 403, "not_your_turn")

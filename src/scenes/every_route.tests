@@ -2,8 +2,8 @@
 import server/access_test { Customer }
 import server/request_search
 import server/scenarios
+import ../helpers { straight }
 import ../main { with_server }
-import ../matches { straight }
 import ./requests {
   at_step, choice, delete_account, invite, join, log_in, make, name_assistant, name_usual, prepare,
   press, step_of, stop_assisting,
@@ -24,8 +24,8 @@ fn set_up_customer(name: Str) -> Customer {
 
   helper = join("{name}-helper")
   expect name_assistant(host, path, "{name}-helper").status() == 200
-  _ = make(host, path, straight)
-  expect host.post("{path}/back", at_step(prepare(helper, path, straight))).status() == 200
+  _ = make(host, path, straight())
+  expect host.post("{path}/back", at_step(prepare(helper, path, straight()))).status() == 200
 
   // It also has to see a shortcut that works.
   expect host.post("{path}/choose", choice(step_of(host, path), 1)).status() == 200

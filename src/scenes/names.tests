@@ -1,8 +1,8 @@
 // Which names can join, and what a refusal says.
 import server/account
 import server/scenarios { as_user, kill, start, stored_rows }
+import ../helpers { straight, wild }
 import ../main { with_older_build, with_server }
-import ../matches { straight, wild }
 import ./requests {
   at_step, invite, is_refused, join, log_in, make, name_assistant, name_in, name_usual, post_join,
   post_login, prepare, sides, usual_of,
@@ -90,7 +90,7 @@ test "a member who already has a name that's now refused can log in, play and as
     expect member.post("{path}/accept", "").text_at("players.1.name") == name
     expect name_assistant(ann, path, name).status() == 200
     expect ann.post("{path}/release", at_step(prepare(member, path, wild))).status() == 200
-    expect make(member, path, straight).int_at("recent_throws.size") == 2
+    expect make(member, path, straight()).int_at("recent_throws.size") == 2
   })
 }
 

@@ -1,8 +1,8 @@
 // Throwing, through the lists and by shortcuts.
 import server/scenarios { Reply, TestClient, day, kill, move_clock, start }
 import ../drafts { options_for }
+import ../helpers { straight, wild }
 import ../main { with_server }
-import ../matches { straight, wild }
 import ../rolling { Throw }
 import ./requests {
   at_step, choice, invite, is_ready, is_refused, join, log_in, make, name_assistant, pairs, prepare,
@@ -14,13 +14,13 @@ import ./requests {
 test "an end is played and scored, and a side with no balls is skipped" with scenarios {
   with_server(() => {
     (ann, bo, path) = singles()
-    _ = make(ann, path, straight)
-    expect make(ann, path, Throw { ..straight, strength: 45 }).json_at("menu") == "null"
+    _ = make(ann, path, straight())
+    expect make(ann, path, straight(45)).json_at("menu") == "null"
     expect is_refused(ann.post("{path}/choose", choice(16, 1)), 403, "not_your_turn")
 
     // Blue lies farther away throughout, so Bo throws until his balls are gone.
     for _ in 0..6 { _ = make(bo, path, wild) }
-    for strength in [40, 35] { _ = make(ann, path, Throw { ..straight, strength }) }
+    for strength in [40, 35] { _ = make(ann, path, straight(strength)) }
     for _ in 0..3 { _ = make(ann, path, wild) }
 
     visit = bo.get(path)
@@ -36,8 +36,8 @@ fn play_with_pauses(ann: TestClient, bo: TestClient, pause: fn()) -> (Text, Text
   path = invite(ann, ["ann"], ["bo"])
   expect bo.post("{path}/accept", "").status() == 200
   throws = [
-    (ann, straight),
-    (ann, Throw { ..straight, strength: 52 }),
+    (ann, straight()),
+    (ann, straight(52)),
     (bo, Throw { direction: -11, strength: 70, softness: :hard }),
   ]
   var step = 0
@@ -73,7 +73,7 @@ test "days between the choices, and restarts, change nothing about a throw" with
 test "a throw is still waiting when its player logs in again a year later" with scenarios {
   with_server(() => {
     (ann, _, path) = singles()
-    step = prepare(ann, path, straight)
+    step = prepare(ann, path, straight())
     seen = ann.get(path).body
     move_clock(day * 365)
     back = log_in("ann")
@@ -105,7 +105,7 @@ test "shortcuts start and adjust a throw, and back undoes each one after a resta
     expect ann.get(path).json_at("menu.shortcuts") == "[]"
     expect is_refused(ann.post("{path}/shortcut", shortcut(0, "last")), 400, "no_such_option")
 
-    hers = make(ann, path, straight)
+    hers = make(ann, path, straight())
     expect hers.int_at("menu.step") == 8
     expect offers(hers) == [
       "jack: straight ahead, rolling 5.0 m, soft",
@@ -141,7 +141,7 @@ test "a throw from the lists is adjusted within the limits, and back leads into 
     with scenarios {
   with_server(() => {
     (ann, bo, path) = singles()
-    _ = make(ann, path, straight)
+    _ = make(ann, path, straight())
     for at, option in options_for(Throw { direction: -62, strength: 6, softness: :hard }) {
       expect shortcut_names(ann.post("{path}/choose", choice(8 + at, option)))
         == if at < 6 { List<Text>() } else { ["right", "longer", "softness"] }
@@ -159,8 +159,13 @@ test "a throw from the lists is adjusted within the limits, and back leads into 
 test "after 40 adjustments, the player can only go back or release" with scenarios {
   with_server(() => {
     (ann, _, path) = singles()
-    _ = make(ann, path, straight)
-    if each(true, false) { _ = prepare(ann, path, straight) } else { _ = press(ann, path, "last") }
+    _ = make(ann, path, straight())
+    if each(true, false) {
+      _ = prepare(ann, path, straight())
+    } else {
+      _ = press(ann, path, "last")
+    }
+
     for _ in 0..20 {
       for name in ["left", "right"] { _ = press(ann, path, name) }
     }
@@ -187,7 +192,7 @@ test "an assistant takes their player's shortcuts, and nobody else can" with sce
     (bo, eve) = (log_in("bo"), join("eve"))
     expect name_assistant(cy, path, "ann").status() == 200
     _ = make(ann, path, Throw { direction: 5, strength: 60, softness: :hard })
-    _ = make(ann, path, Throw { direction: 0, strength: 30, softness: :soft })
+    _ = make(ann, path, straight(30, :soft))
     expect is_ready(press(bo, path, "jack"), "5 degrees left, rolling 6.0 m, soft")
     his = press(bo, path, "release")
     expect his.contains("It stopped 2.4 cm from the jack.")

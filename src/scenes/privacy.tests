@@ -2,8 +2,8 @@
 // that those who mustn't know it get.
 import server/scenarios { TestClient, anonymous }
 import server/two_worlds
+import ../helpers { straight }
 import ../main { with_server }
-import ../matches { straight }
 import ./requests {
   at_step, choice, four_members, invite, is_refused, join, log_in, make, name_assistant, name_usual,
   pairs, prepare, press, shortcut, sides, stop_assisting,
@@ -83,7 +83,7 @@ test "someone who has left, or been dismissed, can't tell what happens next" wit
     expect name_assistant(ann, path, "ada").status() == 200
     expect ann.delete("{path}/assistant").status() == 200
     expect cy.post("{path}/leave", "").status() == 204
-    _ = worlds.secretly(owner: ann, outsiders: [cy, ada], () => make(ann, path, straight))
+    _ = worlds.secretly(owner: ann, outsiders: [cy, ada], () => make(ann, path, straight()))
     press_everything([cy, ada], path, [0, 8])
   })
 }
@@ -98,7 +98,7 @@ test "a teammate, their assistant and an opponent can't tell that a throw is bei
     onlookers = [cy, join("cal"), log_in("bo")]
     expect name_assistant(cy, path, "cal").status() == 200
     _ = worlds.secretly(owner: ann, outsiders: onlookers, () => {
-      _ = prepare(ann, path, straight)
+      _ = prepare(ann, path, straight())
       ann.get(path)
     })
 
@@ -113,7 +113,7 @@ test "nobody but their assistant can tell what a player has done with shortcuts"
     onlookers = [cy, join("cal"), log_in("bo"), join("ada")]
     expect name_assistant(cy, path, "cal").status() == 200
     expect name_assistant(ann, path, "ada").status() == 200
-    _ = make(ann, path, straight)
+    _ = make(ann, path, straight())
     expect ann.delete("{path}/assistant").status() == 200
     _ = worlds.secretly(owner: ann, outsiders: onlookers, () => {
       _ = press(ann, path, "last")

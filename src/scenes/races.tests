@@ -1,8 +1,8 @@
 // Requests that are sent at the same time. Each test tries them in many orders.
 import tasks
 import server/scenarios { becomes_true, stored_rows }
+import ../helpers { straight }
 import ../main { with_server }
-import ../matches { straight }
 import ./requests {
   against_sam, assistant_in, at_step, choice, delete_account, four_members, invite, is_ready,
   is_refused, join, name_assistant, name_in, name_usual, pairs, prepare, shortcut, sides, singles,
@@ -14,7 +14,7 @@ import ./requests {
 test "when a press is sent several times at once, it counts once" with scenarios {
   with_server(() => {
     (ann, _, path) = singles()
-    step = prepare(ann, path, straight)
+    step = prepare(ann, path, straight())
     action = each("release", "back")
     statuses = simulate(only: [], () => {
       tasks.map_index(3, _ => ann.post("{path}/{action}", at_step(step)).status())
@@ -29,7 +29,7 @@ test "if an assistant goes back as the player releases, only one of them succeed
     (ann, _, path) = singles()
     ada = join("ada")
     _ = name_assistant(ann, path, "ada")
-    step = prepare(ada, path, straight)
+    step = prepare(ada, path, straight())
     (released, went_back) = simulate(
       only: [],
       () => tasks.all(
@@ -48,7 +48,7 @@ test "of a release and two adjustments that are sent at once, only one counts" w
     (ann, _, path) = singles()
     ada = join("ada")
     _ = name_assistant(ann, path, "ada")
-    step = prepare(ada, path, straight)
+    step = prepare(ada, path, straight())
     (released, adjusted) = simulate(
       only: [],
       () => tasks.all(
@@ -92,7 +92,7 @@ test "guests who accept at once, as the host names an assistant, each keep their
 test "if a player leaves as they release, their teammate doesn't inherit the throw" with scenarios {
   with_server(() => {
     (ann, cy, path) = pairs()
-    step = prepare(ann, path, straight)
+    step = prepare(ann, path, straight())
     (released, left) = simulate(
       only: [],
       () => tasks.all(
@@ -131,7 +131,7 @@ test "stopping doesn't undo a press that it races, and the press doesn't bring t
   with_server(() => {
     (ann, bo, path) = singles()
     _ = name_assistant(ann, path, "bo")
-    step = prepare(bo, path, straight)
+    step = prepare(bo, path, straight())
     (stopped, (released, went_back)) = simulate(
       only: [],
       () => tasks.all(

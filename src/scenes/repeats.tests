@@ -1,8 +1,7 @@
 // Requests that are sent again, by a double press or after a lost reply.
 import server/scenarios { TestClient, stored_rows }
+import ../helpers { straight, wild }
 import ../main { with_server }
-import ../matches { straight, wild }
-import ../rolling { Throw }
 import ./requests {
   at_step, choice, invite, is_refused, join, log_in, make, name_assistant, pairs, prepare, shortcut,
   sides, singles, stop_assisting,
@@ -14,10 +13,10 @@ test "a release that's sent again is an old step, or else no longer the player's
     with scenarios {
   with_server(() => {
     (ann, _, path) = singles()
-    _ = make(ann, path, straight)
+    _ = make(ann, path, straight())
     expect is_refused(ann.post("{path}/release", at_step(7)), 409, "old_step")
 
-    expect prepare(ann, path, Throw { ..straight, strength: 48 }) == 15
+    expect prepare(ann, path, straight(48)) == 15
     thrown = ann.post("{path}/release", at_step(15))
     expect is_refused(ann.post("{path}/release", at_step(15)), 403, "not_your_turn")
     expect ann.get(path).body == thrown.body and thrown.contains("Red has 5 balls left")
@@ -29,7 +28,7 @@ test "a player who assists the next thrower, and releases twice, is told to look
   with_server(() => {
     (ann, cy, path) = pairs()
     expect name_assistant(cy, path, "ann").status() == 200
-    _ = make(ann, path, straight)
+    _ = make(ann, path, straight())
     expect prepare(ann, path, wild) == 15
     thrown = ann.post("{path}/release", at_step(15))
     expect thrown.contains("It went out.") and thrown.json_at("players.2.is_up") == "true"
@@ -49,7 +48,7 @@ test "whatever fails, an acknowledged throw is kept, and a retry doesn't throw a
     with scenarios {
   with_server(() => {
     (ann, _, path) = singles()
-    step = prepare(ann, path, straight)
+    step = prepare(ann, path, straight())
     reply = simulate(() => ann.post("{path}/release", at_step(step)))
 
     retry = ann.post("{path}/release", at_step(step))
@@ -70,7 +69,7 @@ fn with_key(client: TestClient, key: Str) -> TestClient {
 test "a write that's repeated under its key is done once, and its reply isn't kept" with scenarios {
   with_server(() => {
     (ann, bo, path) = singles()
-    (ready, unanswered) = (prepare(ann, path, straight), invite(bo, ["bo"], ["ann"]))
+    (ready, unanswered) = (prepare(ann, path, straight()), invite(bo, ["bo"], ["ann"]))
     writes: List<(Text, Text, Text)> = [
       ("POST", "/matches", sides(["ann"], ["bo"])),
       ("POST", "{unanswered}/accept", ""),

@@ -1,7 +1,7 @@
 // The assistant who comes into each of a player's matches.
 import server/scenarios { anonymous, becomes_true, kill, start, stored_rows }
+import ../helpers { straight }
 import ../main { with_server }
-import ../matches { straight }
 import ./requests {
   against_sam, assistant_in, at_step, delete_account, four_members, invite, is_refused, join,
   name_assistant, name_in, name_usual, prepare, sides, stop_assisting, usual_of,
@@ -70,7 +70,7 @@ test "a host's usual assistant comes in at once, and prepares a throw but can't 
 
     path = "/matches/{created.text_at("id")}"
     expect assistant_in(sam.post("{path}/accept", ""), 1) is none
-    expect prepare(lee, path, straight) == 7
+    expect prepare(lee, path, straight()) == 7
     expect is_refused(lee.post("{path}/release", at_step(7)), 403, "only_the_player")
     expect maya.post("{path}/release", at_step(7)).int_at("recent_throws.size") == 1
   })
