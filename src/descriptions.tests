@@ -1,11 +1,10 @@
 import ./court { court_with }
 import ./helpers { straight, wild }
-import ./matches { Person, make, started }
+import ./matches { invited, make, started }
 import ./rolling { Throw }
 
 test "an invitation says who hasn't accepted" {
-  people = ["ann", "bo", "cy", "di"].map(name => Person { id: name, name })
-  expect of_match(Match("ann", people[..2], people[2..], 1), "bo")
+  expect of_match(invited("ann bo", "cy di"), "bo")
     == ["Waiting for cy, you and di to accept.", "The court is empty."]
 }
 

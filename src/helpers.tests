@@ -1,6 +1,7 @@
 // The places, throws and people that several modules' tests use. matches.tests builds whole
 // matches, and scenes/requests.tests talks to the server.
 import ./court { Piece, Softness, Spot, millimetre }
+import ./matches { Person }
 import ./rolling { Strength, Throw }
 
 pub fn at_mm(x: Int, y: Int) -> Spot { Spot { x: x * millimetre, y: y * millimetre } }
@@ -23,3 +24,9 @@ pub fn straight(strength: Strength = 50, softness: Softness = :medium) -> Throw 
 
 // This goes out from any box.
 pub const wild = Throw { direction: -62, strength: 130, softness: :medium }
+
+// Their id is their name, so a test can pass either.
+pub fn person(name: Str) -> Person { Person { id: name, name } }
+
+// The names are separated by spaces.
+pub fn people(names: Str) -> List<Person> { names.words().map(person) }

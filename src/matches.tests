@@ -1,55 +1,26 @@
 import ./drafts { options_for }
-import ./helpers { straight, wild }
+import ./helpers { people, person, straight, wild }
 import ./rolling { Throw }
 
-fn people(names: Str) -> List<Person> { names.words().map(name => Person { id: name, name }) }
+// --- Helpers ---
 
-test "the sides alternate, and only the host is seated at first" {
-  pairs = Match("cy", people("ann cy"), people("bo di"), 4)
-  expect pairs.seats.map(seat => seat.person()?.name else "") == ["ann", "bo", "cy", "di"]
-  expect pairs.seats.map(seat => seat is :taken(_, _)) == [false, false, true, false]
+// A new match, which the first red player hosts. The sides' names are separated by spaces.
+pub fn invited(red: Str, blue: Str, end_count: EndCount = 1) -> Match {
+  Match(people(red)[0].id, people(red), people(blue), end_count)
 }
 
-test "a match needs equal sides of one to three different people, who include the host" {
-  expect Match("ann", people("ann cy"), people("bo"), 4) fails :uneven_sides
-  expect Match("ann", [], [], 4) fails :uneven_sides
-  expect Match("a", people("a b c d"), people("e f g h"), 4) fails :uneven_sides
-  expect Match("ann", people("ann"), people("ann"), 4) fails :named_twice
-  expect Match("ann", people("bo"), people("cy"), 4) fails :host_not_named
-}
-
-test "play begins once everyone has accepted" {
-  var pairs = Match("ann", people("ann cy"), people("bo di"), 4)
-  for name in ["bo", "di", "cy"] {
-    expect pairs.stage() == :inviting
-    pairs.accept(name)
-  }
-
-  expect pairs.stage() == :playing
-  expect pairs.accept(each("bo", "eve")) fails :not_invited
-}
-
-test "a usual assistant comes in with a host or a guest, unless they're on the other side" {
-  (player, name) = (each("a", "b", "e", "f"), each("c", "d", "ada"))
-  usual = Person { id: name, name }
-  host = each(player, "c", "d")
-  var teams =
-    Match(host, people("a c e"), people("b d f"), 1, if host == player { usual } else { none })
-  if host != player { teams.accept(player, usual) }
-
-  is_opponent = (player, name) is ("a" | "e", "d") | ("b" | "f", "c")
-  for seat in teams.seats {
-    expect seat.assistant()
-      == if seat.person()?.id == player and not is_opponent { some(usual) } else { none }
-  }
-}
-
-// A match that everyone has accepted. The sides' names are separated by spaces.
+// The same, once everyone has accepted.
 pub fn started(red: Str, blue: Str, end_count: EndCount = 1) -> Match {
-  everyone = people(red) + people(blue)
-  var contest = Match(everyone[0].id, people(red), people(blue), end_count)
-  for guest in everyone[1..] { contest.accept(guest.id) }
+  var contest = invited(red, blue, end_count)
+  for guest in people("{red} {blue}")[1..] { contest.accept(guest.id) }
   contest
+}
+
+// Ann is up, and Ada assists her.
+pub fn assisted() -> Match {
+  var pairs = started("ann cy", "bo di")
+  pairs.set_assistant("ann", person("ada"))
+  pairs
 }
 
 pub fn name_up(contest: Match) -> Text {
@@ -68,111 +39,9 @@ pub fn make(edit contest: Match, throw: Throw) {
   contest.release(name, contest.step)
 }
 
-test "teammates share their side's balls, and the jack moves along the seats" {
-  var teams = started("a c e", "b d f", 3), order = List<Text>()
-  while teams.stage() == :playing {
-    order.push(name_up(teams))
-    make(edit teams, if teams.game.end.court is none { straight() } else { wild })
-  }
-
-  expect order.chunks(13).map(end => end.join(""))
-    == ["aaceacebdfbdf", "bbdfbdfaceace", "cceaceadfbdfb"]
-}
-
-test "the players stand in the middle boxes" {
-  expect (started("a", "b").box_of(0), started("a", "b").box_of(1)) == (3, 4)
-  expect (started("a c", "b d").box_of(0), started("a c", "b d").box_of(3)) == (2, 5)
-  expect (started("a c e", "b d f").box_of(0), started("a c e", "b d f").box_of(5)) == (1, 6)
-}
-
-test "only the player who's up can choose, go back or release" {
-  var pairs = started("ann cy", "bo di")
-  prepare(edit pairs, "ann", straight())
-  other = each("cy", "bo", "eve")
-  expect pairs.choose(other, pairs.step, 1) fails :not_your_turn
-  expect pairs.go_back(other, pairs.step) fails :not_your_turn
-  expect pairs.release(other, pairs.step) fails :not_your_turn
-}
-
-test "nobody can throw until everyone has accepted" {
-  var early = Match("ann", people("ann"), people("bo"), 1)
-  expect early.choose("ann", 0, 1) fails :not_your_turn
-}
-
-test "a repeated press counts once, and an unfinished throw can't be released" {
-  var singles = started("ann", "bo")
-  expect singles.go_back("ann", 0) fails :nothing_chosen
-  expect singles.choose("ann", 0, 6) fails :no_such_option
-  singles.choose("ann", 0, 3)
-  expect singles.choose("ann", 0, 3) fails :old_step
-  expect singles.release("ann", 1) fails :not_ready
-  singles.go_back("ann", 1)
-  expect singles.go_back("ann", 1) fails :old_step
-  expect singles.draft == Draft()
-}
-
-test "a shortcut that isn't on the current list is refused, though an old step comes first" {
-  var singles = started("ann", "bo")
-  make(edit singles, straight())
-  name = each("knock", "left", "Jack", "jack ", "", "release")
-  expect singles.take_shortcut("ann", 7, name) fails :old_step
-  expect singles.take_shortcut("ann", 8, name) fails :no_such_option
-
-  singles.take_shortcut("ann", 8, "jack")
-  expect singles.take_shortcut("ann", 9, "last") fails :no_such_option
-  expect singles.choose("ann", 9, 1) fails :no_such_option
-}
-
-// Ann is up, and Ada assists her.
-pub fn assisted() -> Match {
-  var pairs = started("ann cy", "bo di")
-  pairs.set_assistant("ann", Person { id: "ada", name: "ada" })
-  pairs
-}
-
-test "an assistant prepares the same throw as the player would, but can't release it" {
-  var helped = assisted(), alone = assisted()
-  prepare(edit helped, "ada", straight())
-  expect helped.release("ada", helped.step) fails :only_the_player
-  helped.release("ann", helped.step)
-  make(edit alone, straight())
-  expect helped == alone
-}
-
-test "a throw that the assistant has changed isn't released on the strength of an earlier look" {
-  var pairs = assisted()
-  prepare(edit pairs, "ann", straight())
-  seen = pairs.step
-  pairs.go_back("ada", seen)
-  pairs.choose("ada", seen + 1, 3)
-  expect pairs.release("ann", seen) fails :old_step
-}
-
-test "an assistant helps only their own player, and only until they're dismissed" {
-  var pairs = assisted()
-  pairs.set_assistant("cy", Person { id: "cal", name: "cal" })
-  expect pairs.choose("cal", 0, 1) fails :not_your_turn
-  expect pairs.set_assistant("ada", none) fails :not_a_player
-  expect pairs.set_assistant("ann", Person { id: "ann", name: "ann" }) fails :own_assistant
-
-  pairs.set_assistant("ann", none)
-  expect pairs.choose("ada", 0, 1) fails :not_your_turn
-  expect not pairs.includes("ada")
-}
-
-test "an assistant stops for all their players at once, and keeps their own assistant" {
-  var pairs = assisted()
-  pairs.set_assistant("bo", Person { id: "ada", name: "ada" })
-  pairs.set_assistant("cy", Person { id: "bo", name: "bo" })
-  pairs.set_assistant("di", Person { id: "bo", name: "bo" })
-  pairs.stop_assisting("bo")
-  expect pairs.seats.map(seat => seat.assistant()?.name else "") == ["ada", "ada", "", ""]
-  expect pairs.stop_assisting(each("bo", "ann", "eve")) fails :not_assisting
-}
-
 // A match of Ann and Cy against Bo and Di. If it's forfeited, it's blue that has left.
 fn pairs_at(stage: Stage) -> Match {
-  var pairs = Match("ann", people("ann cy"), people("bo di"), 1)
+  var pairs = invited("ann cy", "bo di")
   if stage == :called_off { pairs.leave("di") }
   if stage is :inviting | :called_off { return pairs }
 
@@ -190,17 +59,46 @@ fn pairs_at(stage: Stage) -> Match {
   pairs
 }
 
-test "at any stage, an assistant who stops leaves the match as it was before they were named" {
-  (stage, name) = (each(Stage.all), each("cy", "bo", "ada"))
-  before = pairs_at(stage)
-  var pairs = copy before
-  pairs.set_assistant("ann", Person { id: name, name })
-  pairs.stop_assisting(name)
-  expect pairs == before and pairs.stage() == stage
+// These make changes that no method of Match does, so that the store's rules can be tried on them.
+pub fn with_seats(contest: Match, seats: Seats) -> Match {
+  ids = seats.filter_map(seat => seat.person()?.id)
+  if Set.of(ids).size != ids.size { panic("someone has two seats") }
+  Match { ..contest, seats }
+}
+
+pub fn with_draft(contest: Match, draft: Draft) -> Match { Match { ..contest, draft } }
+
+pub fn with_step(contest: Match, step: Size) -> Match { Match { ..contest, step } }
+
+// --- Seats ---
+
+test "the sides alternate, and only the host is seated at first" {
+  pairs = Match("cy", people("ann cy"), people("bo di"), 4)
+  expect pairs.seats.map(seat => seat.person()?.name else "") == ["ann", "bo", "cy", "di"]
+  expect pairs.seats.map(seat => seat is :taken(_, _)) == [false, false, true, false]
+}
+
+test "a match needs equal sides of one to three different people, who include the host" {
+  expect invited("ann cy", "bo") fails :uneven_sides
+  expect Match("ann", [], [], 4) fails :uneven_sides
+  expect invited("a b c d", "e f g h") fails :uneven_sides
+  expect invited("ann", "ann") fails :named_twice
+  expect Match("ann", people("bo"), people("cy"), 4) fails :host_not_named
+}
+
+test "play begins once everyone has accepted" {
+  var pairs = invited("ann cy", "bo di", 4)
+  for name in ["bo", "di", "cy"] {
+    expect pairs.stage() == :inviting
+    pairs.accept(name)
+  }
+
+  expect pairs.stage() == :playing
+  expect pairs.accept(each("bo", "eve")) fails :not_invited
 }
 
 test "a match is called off if anyone leaves before it begins" {
-  var pairs = Match("ann", people("ann cy"), people("bo di"), 1)
+  var pairs = invited("ann cy", "bo di")
   pairs.accept("cy")
   pairs.leave(each("cy", "bo"))
   expect pairs.stage() == :called_off and pairs.winner() is none
@@ -256,12 +154,127 @@ test "a side forfeits once all its players have left, unless the match is alread
   expect singles.stage() == :finished and singles.winner() == :red
 }
 
-// These make changes that no method of Match does, so that the store's rules can be tried on them.
-pub fn with_seats(contest: Match, seats: Seats) -> Match {
-  ids = seats.filter_map(seat => seat.person()?.id)
-  if Set.of(ids).size != ids.size { panic("someone has two seats") }
-  Match { ..contest, seats }
+// --- Assistants ---
+
+test "a usual assistant comes in with a host or a guest, unless they're on the other side" {
+  (player, name) = (each("a", "b", "e", "f"), each("c", "d", "ada"))
+  usual = person(name)
+  host = each(player, "c", "d")
+  var teams =
+    Match(host, people("a c e"), people("b d f"), 1, if host == player { usual } else { none })
+  if host != player { teams.accept(player, usual) }
+
+  is_opponent = (player, name) is ("a" | "e", "d") | ("b" | "f", "c")
+  for seat in teams.seats {
+    expect seat.assistant()
+      == if seat.person()?.id == player and not is_opponent { some(usual) } else { none }
+  }
 }
 
-pub fn with_draft(contest: Match, draft: Draft) -> Match { Match { ..contest, draft } }
-pub fn with_step(contest: Match, step: Size) -> Match { Match { ..contest, step } }
+test "an assistant prepares the same throw as the player would, but can't release it" {
+  var helped = assisted(), alone = assisted()
+  prepare(edit helped, "ada", straight())
+  expect helped.release("ada", helped.step) fails :only_the_player
+  helped.release("ann", helped.step)
+  make(edit alone, straight())
+  expect helped == alone
+}
+
+test "a throw that the assistant has changed isn't released on the strength of an earlier look" {
+  var pairs = assisted()
+  prepare(edit pairs, "ann", straight())
+  seen = pairs.step
+  pairs.go_back("ada", seen)
+  pairs.choose("ada", seen + 1, 3)
+  expect pairs.release("ann", seen) fails :old_step
+}
+
+test "an assistant helps only their own player, and only until they're dismissed" {
+  var pairs = assisted()
+  pairs.set_assistant("cy", person("cal"))
+  expect pairs.choose("cal", 0, 1) fails :not_your_turn
+  expect pairs.set_assistant("ada", none) fails :not_a_player
+  expect pairs.set_assistant("ann", person("ann")) fails :own_assistant
+
+  pairs.set_assistant("ann", none)
+  expect pairs.choose("ada", 0, 1) fails :not_your_turn
+  expect not pairs.includes("ada")
+}
+
+test "an assistant stops for all their players at once, and keeps their own assistant" {
+  var pairs = assisted()
+  pairs.set_assistant("bo", person("ada"))
+  pairs.set_assistant("cy", person("bo"))
+  pairs.set_assistant("di", person("bo"))
+  pairs.stop_assisting("bo")
+  expect pairs.seats.map(seat => seat.assistant()?.name else "") == ["ada", "ada", "", ""]
+  expect pairs.stop_assisting(each("bo", "ann", "eve")) fails :not_assisting
+}
+
+test "at any stage, an assistant who stops leaves the match as it was before they were named" {
+  (stage, name) = (each(Stage.all), each("cy", "bo", "ada"))
+  before = pairs_at(stage)
+  var pairs = copy before
+  pairs.set_assistant("ann", person(name))
+  pairs.stop_assisting(name)
+  expect pairs == before and pairs.stage() == stage
+}
+
+// --- Turns ---
+
+test "teammates share their side's balls, and the jack moves along the seats" {
+  var teams = started("a c e", "b d f", 3), order = List<Text>()
+  while teams.stage() == :playing {
+    order.push(name_up(teams))
+    make(edit teams, if teams.game.end.court is none { straight() } else { wild })
+  }
+
+  expect order.chunks(13).map(end => end.join(""))
+    == ["aaceacebdfbdf", "bbdfbdfaceace", "cceaceadfbdfb"]
+}
+
+test "the players stand in the middle boxes" {
+  expect (started("a", "b").box_of(0), started("a", "b").box_of(1)) == (3, 4)
+  expect (started("a c", "b d").box_of(0), started("a c", "b d").box_of(3)) == (2, 5)
+  expect (started("a c e", "b d f").box_of(0), started("a c e", "b d f").box_of(5)) == (1, 6)
+}
+
+test "nobody can throw until everyone has accepted" {
+  var early = invited("ann", "bo")
+  expect early.choose("ann", 0, 1) fails :not_your_turn
+}
+
+// --- Presses ---
+
+test "only the player who's up can choose, go back or release" {
+  var pairs = started("ann cy", "bo di")
+  prepare(edit pairs, "ann", straight())
+  other = each("cy", "bo", "eve")
+  expect pairs.choose(other, pairs.step, 1) fails :not_your_turn
+  expect pairs.go_back(other, pairs.step) fails :not_your_turn
+  expect pairs.release(other, pairs.step) fails :not_your_turn
+}
+
+test "a repeated press counts once, and an unfinished throw can't be released" {
+  var singles = started("ann", "bo")
+  expect singles.go_back("ann", 0) fails :nothing_chosen
+  expect singles.choose("ann", 0, 6) fails :no_such_option
+  singles.choose("ann", 0, 3)
+  expect singles.choose("ann", 0, 3) fails :old_step
+  expect singles.release("ann", 1) fails :not_ready
+  singles.go_back("ann", 1)
+  expect singles.go_back("ann", 1) fails :old_step
+  expect singles.draft == Draft()
+}
+
+test "a shortcut that isn't on the current list is refused, though an old step comes first" {
+  var singles = started("ann", "bo")
+  make(edit singles, straight())
+  name = each("knock", "left", "Jack", "jack ", "", "release")
+  expect singles.take_shortcut("ann", 7, name) fails :old_step
+  expect singles.take_shortcut("ann", 8, name) fails :no_such_option
+
+  singles.take_shortcut("ann", 8, "jack")
+  expect singles.take_shortcut("ann", 9, "last") fails :no_such_option
+  expect singles.choose("ann", 9, 1) fails :no_such_option
+}

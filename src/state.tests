@@ -1,12 +1,12 @@
 // These tests break each rule in `State.rules` on purpose. The routes never do, so nothing else
 // would notice if a rule were weakened or removed.
-import ./helpers { straight, wild }
-import ./matches { Person, assisted, make, prepare, started, with_draft, with_seats, with_step }
+import ./helpers { person, straight, wild }
+import ./matches {
+  Person, assisted, invited, make, prepare, started, with_draft, with_seats, with_step,
+}
 import ./rolling { Throw }
 
-fn person(name: Str) -> Person { Person { id: name, name } }
-
-fn invitation() -> Match { Match("ann", [person("ann")], [person("bo")], 1) }
+fn invitation() -> Match { invited("ann", "bo") }
 
 fn keeps_rules(user_id: Str, before: State, after: State) -> Bool {
   var tx = saved_state.fake_tx(user_id, Moment.epoch())
@@ -35,7 +35,7 @@ test "a member plays in at most 1,000 matches, however many they're invited to" 
 
   (host, guest) = each(("ann", "bo"), ("bo", "ann"))
   var after = copy before, tx = saved_state.fake_tx(host, Moment.epoch())
-  _ = after.add_match(edit tx, Match(host, [person(host)], [person(guest)], 1))
+  _ = after.add_match(edit tx, invited(host, guest))
   saved_state.run_rules(before, after, edit tx)
   expect (tx.broken_rule is none) == (host == "bo")
 }
@@ -192,15 +192,15 @@ test may_change_anns_usual {
 }
 
 test "a player starts with no assistant but their usual one, and never an opponent" {
-  invited = Match("ann", [person("ann"), person("cy")], [person("bo"), person("di")], 1)
+  pairs = invited("ann cy", "bo di")
   (usual, brought) = (each("ada", "cy", "di"), each("ada", "cy", "di"))
   (player, at, opponent) = each(("ann", 0, "di"), ("bo", 1, "cy"))
 
   var before = State {}
   before.usual_assistants.put(player, usual)
-  if player == "bo" { before.matches.put("m", invited) }
+  if player == "bo" { before.matches.put("m", pairs) }
   var after = copy before
-  after.matches.put("m", with_seat(invited, at, :taken(person(player), person(brought))))
+  after.matches.put("m", with_seat(pairs, at, :taken(person(player), person(brought))))
   expect keeps_rules(player, before, after) == (brought == usual and brought != opponent)
 }
 
