@@ -82,7 +82,7 @@ pub fn Match.new(
   red: [Person],
   blue: [Person],
   end_count: EndCount,
-  usual: Person? = none,
+  usual: Person?,
 ) -> Match {
   claim if succeeds {
     result.game == Game(end_count) and result.draft.is_empty() and result.seats.size == 2 * red.size
@@ -237,7 +237,7 @@ pub fn Match.opposes(self, id: Str, seat: Size) -> Bool {
 }
 
 // The guest's `usual` assistant comes in with them, unless that's an opponent.
-pub fn Match.accept(edit self, id: Str, usual: Person? = none) {
+pub fn Match.accept(edit self, id: Str, usual: Person?) {
   claim succeeds
     == ((old self).stage() == :inviting
       and any seat in old @seats { seat is :invited(guest) and guest.id == id })

@@ -6,13 +6,13 @@ import ./rolling { Throw }
 
 // A new match, which the first red player hosts. The sides' names are separated by spaces.
 pub fn invited(red: Str, blue: Str, end_count: EndCount = 1) -> Match {
-  Match(people(red)[0].id, people(red), people(blue), end_count)
+  Match(people(red)[0].id, people(red), people(blue), end_count, none)
 }
 
 // The same, once everyone has accepted.
 pub fn started(red: Str, blue: Str, end_count: EndCount = 1) -> Match {
   var contest = invited(red, blue, end_count)
-  for guest in people("{red} {blue}")[1..] { contest.accept(guest.id) }
+  for guest in people("{red} {blue}")[1..] { contest.accept(guest.id, none) }
   contest
 }
 
@@ -45,7 +45,7 @@ fn pairs_at(stage: Stage) -> Match {
   if stage == :called_off { pairs.leave("di") }
   if stage is :inviting | :called_off { return pairs }
 
-  for guest in ["bo", "cy", "di"] { pairs.accept(guest) }
+  for guest in ["bo", "cy", "di"] { pairs.accept(guest, none) }
   for _ in 0..2 { make(edit pairs, straight()) }
   prepare(edit pairs, name_up(pairs), straight())
   if stage == :playing { return pairs }
@@ -73,36 +73,36 @@ pub fn with_step(contest: Match, step: Size) -> Match { Match { ..contest, step 
 // --- Seats ---
 
 test "the sides alternate, and only the host is seated at first" {
-  pairs = Match("cy", people("ann cy"), people("bo di"), 4)
+  pairs = Match("cy", people("ann cy"), people("bo di"), 4, none)
   expect pairs.seats.map(seat => seat.person()?.name else "") == ["ann", "bo", "cy", "di"]
   expect pairs.seats.map(seat => seat is :taken(_, _)) == [false, false, true, false]
 }
 
 test "a match needs equal sides of one to three different people, who include the host" {
   expect invited("ann cy", "bo") fails :uneven_sides
-  expect Match("ann", [], [], 4) fails :uneven_sides
+  expect Match("ann", [], [], 4, none) fails :uneven_sides
   expect invited("a b c d", "e f g h") fails :uneven_sides
   expect invited("ann", "ann") fails :named_twice
-  expect Match("ann", people("bo"), people("cy"), 4) fails :host_not_named
+  expect Match("ann", people("bo"), people("cy"), 4, none) fails :host_not_named
 }
 
 test "play begins once everyone has accepted" {
   var pairs = invited("ann cy", "bo di", 4)
   for name in ["bo", "di", "cy"] {
     expect pairs.stage() == :inviting
-    pairs.accept(name)
+    pairs.accept(name, none)
   }
 
   expect pairs.stage() == :playing
-  expect pairs.accept(each("bo", "eve")) fails :not_invited
+  expect pairs.accept(each("bo", "eve"), none) fails :not_invited
 }
 
 test "a match is called off if anyone leaves before it begins" {
   var pairs = invited("ann cy", "bo di")
-  pairs.accept("cy")
+  pairs.accept("cy", none)
   pairs.leave(each("cy", "bo"))
   expect pairs.stage() == :called_off and pairs.winner() is none
-  expect pairs.accept("di") fails :not_invited
+  expect pairs.accept("di", none) fails :not_invited
 }
 
 test "a teammate takes over from a player who leaves, and starts their own throw" {

@@ -16,7 +16,7 @@ test "a visit lists each seat, and says which is the viewer's and who's up" {
 test "a guest is shown by name and not by id, and hasn't accepted" {
   // `person` wouldn't do, since it makes the id and the name the same.
   (ann, bo) = (Person { id: "id-1", name: "ann" }, Person { id: "id-2", name: "bo" })
-  contest = Match("id-1", [ann], [bo], 1)
+  contest = Match("id-1", [ann], [bo], 1, none)
   summary = Summary("m", contest, "id-2")
   expect summary.stage == :inviting and summary.players == Visit("m", contest, "id-2").players
   expect summary.players.map(player => (player.has_accepted, player.is_you))
