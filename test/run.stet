@@ -3,11 +3,9 @@
 // assistant comes into each new one.
 import exec
 import json { Json }
-import settings
 import web
+import ./server
 
-data Login is Json { name: Text, password: Text }
-data Joined is Json { token: Text }
 data Player is Json { is_up: Bool }
 data Option is Json { number: Int, hint: Text = "" }
 data Shortcut is Json { name: Text }
@@ -23,25 +21,6 @@ data Visit is Json {
 
 data Listed is Json { id: Text }
 data Page is Json { matches: List<Listed>, next: Text? }
-
-// Starts the server, and waits until it says that it's ready.
-fn start() -> exec.Child {
-  program = settings.program("PROGRAM") else panic("PROGRAM isn't set")
-  options = exec.Start { output: :pipe, error: :inherit, overrides: exec.any_environment() }
-  :started(server) = exec.start(program, options) else panic("the server didn't start")
-  if Exec.stream(server, :output)?.next() is none { panic("the server didn't start") }
-  server
-}
-
-// Returns a client who is signed in as a new member.
-fn join(name: Str) -> web.Client {
-  url = settings.url("URL") else panic("URL isn't set")
-  var api = web.Client { site: web.site(url) }
-  login = Login { name, password: "a long password" }
-  token = api.post_json<Joined>("/join", json.encode(login)).token
-  api.auth = web.bearer_from_secret(copy token, url)
-  api
-}
 
 // Follows the hints to the jack, so that the balls crowd around it. Otherwise it takes the middle
 // option.
@@ -99,8 +78,9 @@ fn count_matches(member: web.Client, role: Str) -> Int {
 }
 
 fn main() {
-  var server = start()
-  players = ["ann", "bo", "cy", "di", "ed", "flo"].map(join)  // in the order of their seats
+  var running = server.start()
+  names = ["ann", "bo", "cy", "di", "ed", "flo"]  // in the order of their seats
+  players = names.map(name => server.sign_in("join", name, "a long password"))
   teams = `{"red":["ann","cy","ed"],"blue":["bo","di","flo"],"ends":6}`
   var visit = players[0].post_json<Visit>("/matches", teams)
   id = copy visit.id
@@ -111,8 +91,8 @@ fn main() {
   for thrown in 0..6 * 13 {
     if thrown == 40 {
       seen = players[0].get_json<Visit>("/matches/{id}")
-      _ = exec.stop(server, :kill, 0s)
-      server = start()
+      _ = exec.stop(running, :kill, 0s)
+      running = server.start()
       if players[0].get_json<Visit>("/matches/{id}") != seen { panic("the court wasn't saved") }
     }
 
@@ -122,5 +102,5 @@ fn main() {
 
   if visit.stage != "finished" { panic("the match didn't finish") }
   fill_quota(players[0], players[2])
-  if exec.stop(server, :term, 10s) is not :exited(0) { panic("the server didn't stop cleanly") }
+  server.stop(running)
 }
