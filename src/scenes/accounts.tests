@@ -1,5 +1,5 @@
 // Joining, logging in and deleting an account. The rules for a name are in names.tests.
-import server/scenarios { anonymous, as_user, becomes_true, day, move_clock, wait }
+import server/scenarios { TestClient, anonymous, as_user, becomes_true, day, move_clock, wait }
 import ../helpers { straight }
 import ../main { with_server }
 import ./requests { delete_account, join, log_in, make, post_join, post_login, singles }
@@ -14,6 +14,24 @@ test "joining and logging in take a form, as well as JSON" with scenarios {
     }
 
     expect post_login("ann").status() == 200
+  })
+}
+
+fn is_signed_in(client: TestClient) -> Bool {
+  status = client.get("/matches").status()
+  expect status is 200 | 401
+  status == 200
+}
+
+test "a 21st login ends the least recently used one, and logging out ends only its own"
+    with scenarios {
+  with_server(() => {
+    joined = join("Zed")
+    logins = List.filled_by(20, _ => log_in("Zed"))
+    expect not is_signed_in(joined) and logins.all(is_signed_in)
+
+    expect logins[19].post("/logout", "").status() == 204
+    expect not is_signed_in(logins[19]) and is_signed_in(logins[18])
   })
 }
 

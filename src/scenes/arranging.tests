@@ -1,8 +1,11 @@
 // Inviting, accepting, listing and leaving matches.
+import json
 import server/scenarios { anonymous, stored_rows }
 import ../main { with_server }
 import ../matches
-import ./requests { invite, is_refused, join, name_assistant, sides, singles }
+import ./requests {
+  against_sam, four_members, invite, is_refused, join, name_assistant, sides, singles,
+}
 
 // --- Inviting ---
 
@@ -13,6 +16,20 @@ test "a match is arranged by the players' names" with scenarios {
     expect is_refused(ann.post("/matches", sides(["ann"], ["ANN"])), 400, "named_twice")
     expect is_refused(ann.post("/matches", sides(["ann"], ["cy"])), 400, "unknown_name")
     expect anonymous().post("/matches", sides(["ann"], ["bo"])).status() == 401
+  })
+}
+
+test "a match has one to six ends" with scenarios {
+  with_server(() => {
+    (maya, _, _, _) = four_members()
+    ends = each(0, 6, 7)
+    body = json.object().put("red", ["maya"]).put("blue", ["sam"]).put("ends", ends).finish()
+    reply = maya.post("/matches", body)
+    if ends == 6 {
+      expect reply.status() == 201 and reply.int_at("ends") == 6
+    } else {
+      expect is_refused(reply, 400, "bad_request")
+    }
   })
 }
 
@@ -45,6 +62,17 @@ test "matches are listed newest first, in pages, and by role" with scenarios {
   })
 }
 
+test "a list takes a limit of 1 to 100, and only a role that exists" with scenarios {
+  with_server(() => {
+    maya = join("maya")
+    for query in ["limit=0", "limit=101", "role=referee"] {
+      expect is_refused(maya.get("/matches?{query}"), 400, "bad_request")
+    }
+
+    expect maya.get("/matches?limit=100").status() == 200
+  })
+}
+
 test "the pages skip no match, even if each page's last one is left before the next is read"
     with scenarios {
   with_server(() => {
@@ -72,6 +100,22 @@ test "someone who both plays and assists has the match listed once" with scenari
 }
 
 // --- Leaving ---
+
+test "a guest who leaves without accepting calls the match off" with scenarios {
+  with_server(() => {
+    (maya, sam, _, _) = four_members()
+    path = against_sam(maya)
+    expect sam.post("{path}/leave", "").status() == 204
+
+    visit = maya.get(path)
+    expect visit.text_at("stage") == "called_off"
+    expect visit.json_at("winner") == "null" and visit.json_at("menu") == "null"
+    expect visit.json_at("description")
+      == `["The match is off, because someone left before it began.","The court is empty."]`
+    expect visit.json_at("players.1.name") == "null"
+    expect visit.json_at("players.1.has_accepted") == "false"
+  })
+}
 
 test "a player who leaves forfeits, and the match goes when its last player does" with scenarios {
   with_server(() => {

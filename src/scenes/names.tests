@@ -61,6 +61,15 @@ test "joining says if a name is empty, is too long or has a character that isn't
   })
 }
 
+test "a curly apostrophe makes a different name from a straight one" with scenarios {
+  with_server(() => {
+    (maya, _) = (join("maya"), join("O'Neil"))
+    expect is_refused(name_usual(maya, "O’Neil"), 400, "unknown_name")
+    expect post_join("O’Neil").status() == 200
+    expect name_in(name_usual(maya, "O’Neil")) == "O’Neil"
+  })
+}
+
 // The server library takes such a name for an email address that nobody has confirmed.
 test "a member with an @ in their name can host, be invited and assist" with scenarios {
   name = each("M@ry", "\u{370}@")

@@ -5,8 +5,8 @@ import ../helpers { straight, wild }
 import ../main { with_server }
 import ../rolling { Throw }
 import ./requests {
-  at_step, choice, invite, is_ready, is_refused, join, log_in, make, name_assistant, pairs, prepare,
-  press, shortcut, singles,
+  against_sam, at_step, choice, four_members, invite, is_ready, is_refused, join, log_in, make,
+  name_assistant, pairs, prepare, press, shortcut, singles,
 }
 
 // --- Turns and the score ---
@@ -26,6 +26,24 @@ test "an end is played and scored, and a side with no balls is skipped" with sce
     visit = bo.get(path)
     expect visit.json_at("score") == `{"red":3,"blue":0}` and visit.int_at("end") == 2
     expect visit.text_at("menu.question") == "Which way should the jack go?"
+  })
+}
+
+test "a jack that goes in front of the cross is still said to be put back at it" with scenarios {
+  with_server(() => {
+    (maya, sam, _, _) = four_members()
+    path = against_sam(maya)
+    expect sam.post("{path}/accept", "").status() == 200
+    _ = make(maya, path, Throw { direction: -12, strength: 70, softness: :hard })
+    _ = make(maya, path, Throw { direction: 6, strength: 51, softness: :soft })
+    visit = make(sam, path, Throw { direction: -20, strength: 130, softness: :hard })
+
+    expect visit.text_at("recent_throws.2")
+      .contains("It knocked the jack out of play, so that was put back at the cross.")
+    expect visit.text_at("description.3")
+      == "The jack (hard) is 4.89 m up the court, in the middle."
+    expect visit.text_at("description.4") == "Red 1 (soft) is touching the jack, behind."
+    expect visit.json_at("players.1.is_up") == "true"
   })
 }
 

@@ -1,10 +1,10 @@
 // Requests that are sent again, by a double press or after a lost reply.
-import server/scenarios { TestClient, stored_rows }
+import server/scenarios { TestClient, anonymous, stored_rows }
 import ../helpers { straight, wild }
 import ../main { with_server }
 import ./requests {
-  at_step, choice, invite, is_refused, join, log_in, make, name_assistant, pairs, prepare, shortcut,
-  sides, singles, stop_assisting,
+  at_step, choice, credentials, invite, is_refused, join, log_in, make, name_assistant, pairs,
+  post_login, prepare, shortcut, sides, singles, stop_assisting,
 }
 
 // --- At the same step ---
@@ -115,5 +115,14 @@ test "a request to stop that's repeated under its key doesn't end a later naming
     expect name_assistant(ann, path, "bo").status() == 200
     expect stop_assisting(with_key(bo, "stop"), path).status() == 204
     expect ann.get(path).text_at("players.0.assistant") == "bo"
+  })
+}
+
+test "a join that's repeated under its key is told that the name is taken" with scenarios {
+  with_server(() => {
+    (zed, body) = (with_key(anonymous(), "join"), credentials("Zed"))
+    expect zed.post("/join", body).status() == 200
+    expect is_refused(zed.post("/join", body), 409, "taken")
+    expect post_login("Zed").status() == 200
   })
 }

@@ -9,7 +9,7 @@ import ../rolling { Throw }
 // Everyone has the same password, so that the search for requests can delete any account.
 const common_password = "a long password"
 
-fn credentials(name: Str, password: Str) -> Text {
+pub fn credentials(name: Str, password: Str = common_password) -> Text {
   json.object().put("name", name).put("password", password).finish()
 }
 
@@ -17,9 +17,7 @@ pub fn post_join(name: Str, password: Str = common_password) -> Reply {
   anonymous().post("/join", credentials(name, password))
 }
 
-pub fn post_login(name: Str) -> Reply {
-  anonymous().post("/login", credentials(name, common_password))
-}
+pub fn post_login(name: Str) -> Reply { anonymous().post("/login", credentials(name)) }
 
 // This and `log_in` return a client who is signed in.
 pub fn join(name: Str) -> TestClient { as_user(name).with_login(post_join(name)) }

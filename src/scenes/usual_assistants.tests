@@ -166,6 +166,36 @@ test "a usual assistant who stops or leaves comes back into that match only for 
   })
 }
 
+test "a usual assistant who leaves a forfeited match is cleared for both of their players"
+    with scenarios {
+  with_server(() => {
+    ((maya, sam, tia, lee), ann) = (four_members(), join("ann"))
+    for member in [maya, tia] { expect name_usual(member, "lee").status() == 200 }
+    path = invite(maya, ["maya", "tia"], ["sam", "ann"])
+    for guest in [tia, sam, ann] { expect guest.post("{path}/accept", "").status() == 200 }
+    for blue in [sam, ann] { expect blue.post("{path}/leave", "").status() == 204 }
+    expect lee.get(path).text_at("stage") == "forfeited"
+
+    expect lee.post("{path}/leave", "").status() == 204
+    expect usual_of(maya) is none and usual_of(tia) is none
+    expect maya.get(path).text_at("winner") == "red"
+  })
+}
+
+test "a player who leaves takes their usual assistant out of the match, and keeps them"
+    with scenarios {
+  with_server(() => {
+    (maya, sam, _, lee) = four_members()
+    _ = name_usual(maya, "lee")
+    path = against_sam(maya)
+    expect assistant_in(sam.post("{path}/accept", ""), 0) == "Lee"
+    expect maya.post("{path}/leave", "").status() == 204
+
+    expect lee.get(path).status() == 404 and stop_assisting(lee, path).status() == 404
+    expect usual_of(maya) == "Lee"
+  })
+}
+
 // --- Deleted accounts ---
 
 test "someone who joins under a deleted usual assistant's name doesn't come in" with scenarios {
