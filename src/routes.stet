@@ -7,7 +7,8 @@ import server/http { Created, Reply, Request, Response, SignedIn }
 import server/saved_state { Tx }
 import server/verbs { Verbs }
 import ./games { EndCount }
-import ./matches { Match, Person, Refusal, Role }
+import ./matches { Match, Person, Role }
+import ./refusals { Refusal }
 import ./state { database, State }
 import ./visits { Summary, Visit }
 
@@ -44,7 +45,7 @@ fn create(caller: SignedIn<Text>, request: Request, new: NewMatch) -> Response {
       blue = new.blue.map(name => find_person(tx, name))
       Match(tx.user_id, red, blue, new.ends, state.usual_assistant_of(tx.user_id, tx.members))
     } catch refusal {
-      fail to_error(refusal)
+      fail refusal.to_error()
     }
 
     id = state.add_match(edit tx, contest)
@@ -133,7 +134,7 @@ fn change_usual_assistant(caller: SignedIn<Text>, request: Request, name: Str?) 
       state.set_usual_assistant(tx, assistant)
       http.json_of(200, UsualAssistant { name: assistant?.name })
     } catch refusal {
-      fail to_error(refusal)
+      fail refusal.to_error()
     }
   })
 }
@@ -147,7 +148,7 @@ fn stop_assisting(caller: SignedIn<Text>, request: Request, id: Str) -> Response
 }
 
 fn step_down(edit state: State, tx: Tx, id: Str) {
-  state.stop_assisting(tx, id) catch Refusal(refusal) { fail to_error(refusal) }
+  state.stop_assisting(tx, id) catch Refusal(refusal) { fail refusal.to_error() }
 }
 
 data Choice is Json { step: Int, option: Int }
@@ -208,7 +209,7 @@ inline fn visit_after(
   action: fn(edit Match, Tx) fails Refusal,
 ) -> Visit {
   changed = state.change_match(tx, id, contest => {
-    action(edit contest, tx) catch refusal { fail to_error(refusal) }
+    action(edit contest, tx) catch refusal { fail refusal.to_error() }
   })
 
   Visit(id, changed, tx.user_id)
@@ -219,8 +220,4 @@ inline fn visit_after(
 fn find_person(tx: Tx, name: Str) -> Person {
   member = tx.members.any_by_name(name) else fail Refusal.unknown_name
   Person { id: member.id, name: member.name }
-}
-
-fn to_error(refusal: Refusal) -> error.Error {
-  error.new(refusal.status, "{refusal.message}", code: "{refusal}")
 }

@@ -6,7 +6,8 @@ import server/saved_state { Tx }
 import server/store
 import ./drafts { Draft }
 import ./games { Game }
-import ./matches { Match, Person, Refusal, Role, Seat }
+import ./matches { Match, Person, Role, Seat }
+import ./refusals { Refusal }
 
 pub data MatchIndexes { person: store.Index<Text>, role: store.Index<(Text, Text)> }
 
