@@ -1,4 +1,6 @@
 // A match: who sits where, and what each of them may do.
+part matches/turns, matches/presses
+
 import json { Json }
 import server/store
 import ./court { Side }
@@ -166,48 +168,6 @@ pub fn Match.assists(self, id: Str, player_id: Str) -> Bool {
   @seats.any(seat => {
     seat is :taken(player, some(assistant)) and player.id == player_id and assistant.id == id
   })
-}
-
-pub type Stage = inviting | called_off | playing | forfeited | finished
-pub Stage is Json
-
-pub fn Match.stage(self) -> Stage {
-  // Play needs everyone to have accepted, a throw to be due, and a player on each side.
-  claim (result == :called_off) == @seats.has(:declined)
-  claim (result is :inviting | :called_off) == not @has_begun()
-  claim (result == :finished) == (@has_begun() and @game.end.next_side() is none)
-  claim if result is :playing | :forfeited {
-    (result == :playing) == (@has_players(:red) and @has_players(:blue))
-  }
-
-  if @seats.any(seat => seat is :declined) { return :called_off }
-  if @seats.any(seat => seat is :invited(_)) { return :inviting }
-  if @game.is_over() { return :finished }
-  if @has_players(:red) and @has_players(:blue) { :playing } else { :forfeited }
-}
-
-spec fn Match.has_begun(self) -> Bool {
-  every seat in @seats { seat is :taken(_, _) | :vacated }
-}
-
-pub fn Match.has_players(self, side: Side) -> Bool {
-  any at in 0..@seats.size { ends.side_at(at) == side and @seats[at].is_taken() }
-}
-
-pub fn Match.winner(self) -> Side? {
-  claim every side: Side {
-    (result == side) == match @stage() {
-      :finished => @game.points_earned(side) > @game.points_earned(side.other())
-      :forfeited => @has_players(side)
-      :inviting | :called_off | :playing => false
-    }
-  }
-
-  match @stage() {
-    :finished => @game.side_ahead()
-    :forfeited => Side.all.first_where(side => @has_players(side))
-    :inviting | :called_off | :playing => none
-  }
 }
 
 // Whether this person is named on the other side from that seat, whether or not they've accepted.
@@ -411,237 +371,4 @@ pub spec fn Match.fills_no_seat_of(self, was: Match) -> Bool {
 
 spec fn Match.differs_only_in_seats(self, was: Match) -> Bool {
   @seats.size == was.seats.size and @game == was.game and @draft == was.draft and @step == was.step
-}
-
-// The players take the middle boxes.
-pub fn Match.box_of(self, seat: Size) -> ThrowingBox {
-  // As many boxes are empty on the left as on the right.
-  claim (result - 1) - seat == (6 - result) - (@seats.size - 1 - seat)
-
-  4 - @seats.size / 2 + seat
-}
-
-// The seat of the player who's up, while the match is being played.
-pub fn Match.seat_up(self) -> Size? {
-  claim (result is not none) == (@stage() == :playing)
-  claim if result is some(seat) {
-    seat < @seats.size and @seats[seat].is_taken() and @game.end.next_side() == ends.side_at(seat)
-  }
-
-  // It's the first player who's still there, counting on from where the side's rotation has got to.
-  claim if result is some(seat) {
-    (team_size, due) = (@seats.size / 2, @game.end.rotation(ends.side_at(seat)))
-    every mate in 0..@seats.size {
-      if ends.side_at(mate) == ends.side_at(seat) and @seats[mate].is_taken() {
-        (seat / 2 - due).floor_mod(team_size) <= (mate / 2 - due).floor_mod(team_size)
-      }
-    }
-  }
-
-  if @stage() != :playing { return none }
-  side = try @game.end.next_side()
-  (first, team_size) = (if side == :red { 0 } else { 1 }, @seats.size / 2)
-
-  // If it's the turn of someone who has left, the next teammate throws for them.
-  for passed in 0..team_size {
-    seat = first + 2 * ((@game.end.rotation(side) + passed) % team_size)
-    if @seats[seat].is_taken() { return seat }
-  }
-
-  panic("both sides have players")
-}
-
-pub fn Match.is_up(self, id: Str) -> Bool {
-  // The store's rules call this too, so only this claim would notice if it let in an assistant or
-  // an opponent.
-  claim if result {
-    any at in 0..@seats.size {
-      @seats[at] is :taken(player, _)
-        and player.id == id
-        and @game.end.next_side() == ends.side_at(at)
-    }
-  }
-
-  // Nor is it a teammate, and the player whose turn it is can't be left out.
-  claim result == any at, seat in @seats {
-    @seat_up() == at and seat is :taken(player, _) and player.id == id
-  }
-
-  @seat_up() is some(at) and @seats[at] is :taken(player, _) and player.id == id
-}
-
-pub proof fn one_player_is_up_at_a_time(contest: Match, one: Str, another: Str) {
-  claim if contest.is_up(one) and contest.is_up(another) { one == another }
-}
-
-pub fn Match.may_prepare(self, id: Str) -> Bool {
-  // It's the player who's up and that player's own assistant, and nobody else.
-  claim result == any at, seat in @seats {
-    @seat_up() == at
-      and seat is :taken(player, assistant)
-      and (player.id == id or assistant?.id == id)
-  }
-
-  @is_up(id) or (@seat_up() is some(at) and @seats[at].assistant()?.id == id)
-}
-
-pub fn Match.choose(edit self, id: Str, step: Int, option: Int) {
-  claim succeeds
-    == ((old self).may_prepare(id) and step == old @step and (old @draft).offers(option))
-  claim if succeeds {
-    @step == step + 1
-      and @draft.picks == (old @draft).picks + [option - 1]
-      and @draft.readied.is_empty()
-  } else {
-    identical(self, old self)
-  }
-
-  claim if not (old self).may_prepare(id) {
-    fails :not_your_turn
-  } else if step != old @step {
-    fails :old_step
-  }
-
-  @check_preparer(id, step)
-  @draft = @draft.with_choice(option) else fail Refusal.no_such_option
-  @step += 1
-}
-
-// The shortcuts of the player who's up.
-pub fn Match.shortcuts(self) -> List<Shortcut> {
-  claim if @seat_up() is some(seat) {
-    result == shortcuts.offered(@game, seat, @box_of(seat), @draft)
-  } else {
-    result.is_empty()
-  }
-
-  seat = @seat_up() else return []
-  shortcuts.offered(@game, seat, @box_of(seat), @draft)
-}
-
-pub fn Match.take_shortcut(edit self, id: Str, step: Int, name: Str) {
-  claim succeeds
-    == ((old self).may_prepare(id)
-      and step == old @step
-      and any listed in (old self).shortcuts() { listed.kind.name == name })
-  claim if succeeds {
-    @step == step + 1 and @seats == old @seats
-  } else {
-    identical(self, old self)
-  }
-
-  // The throw that was listed under that name is now the ready one, and going back undoes that.
-  claim if succeeds {
-    (old @draft) == @draft.without_last_press() and every listed in (old self).shortcuts() {
-      if listed.kind.name == name { @draft.throw() == listed.throw }
-    }
-  }
-
-  claim if not (old self).may_prepare(id) {
-    fails :not_your_turn
-  } else if step != old @step {
-    fails :old_step
-  }
-
-  @check_preparer(id, step)
-  shortcut = @shortcuts().first_where(it => it.kind.name == name) else fail Refusal.no_such_option
-  @draft = @draft.with_shortcut(shortcut.throw)
-  @step += 1
-}
-
-pub fn Match.go_back(edit self, id: Str, step: Int) {
-  claim succeeds
-    == ((old self).may_prepare(id) and step == old @step and not (old @draft).is_empty())
-  claim if succeeds {
-    @step == step + 1 and (old @draft).without_last_press() == @draft
-  } else {
-    identical(self, old self)
-  }
-
-  claim if not (old self).may_prepare(id) {
-    fails :not_your_turn
-  } else if step != old @step {
-    fails :old_step
-  }
-
-  @check_preparer(id, step)
-  @draft = @draft.without_last_press() else fail Refusal.nothing_chosen
-  @step += 1
-}
-
-// After a shortcut and one press of back, by the player or their assistant, only the step has
-// changed. Nothing calls this, and `stet prove` proves it.
-pub fn a_stray_shortcut_costs_nothing(
-  edit contest: Match,
-  presser_id: Str,
-  name: Str,
-  undoer_id: Str,
-) -> ProofOnly<Bool> fails nothing {
-  proved require contest.may_prepare(undoer_id)
-  claim result
-
-  before = copy contest
-  contest.take_shortcut(presser_id, contest.step, name) catch _ {
-    return proof_only(contest == before)
-  }
-
-  contest.go_back(undoer_id, contest.step) catch _ { return proof_only(false) }
-  proof_only(contest.differs_only_in_step(before))
-}
-
-pub spec fn Match.differs_only_in_step(self, was: Match) -> Bool {
-  @seats == was.seats and @game == was.game and @draft == was.draft
-}
-
-fn Match.check_preparer(self, id: Str, step: Int) {
-  if not @may_prepare(id) { fail Refusal.not_your_turn }
-  if step != @step { fail Refusal.old_step }
-}
-
-// This can't read a clock or a random number, so the choices alone decide where the ball goes.
-pub fn Match.release(edit self, id: Str, step: Int) uses nothing {
-  claim succeeds
-    == ((old self).is_up(id) and step == old @step and (old @draft).throw() is not none)
-  claim if succeeds { @step == step + 1 } else { identical(self, old self) }
-
-  claim if succeeds { @is_release_of(old self) }
-
-  // A press that comes again may have counted, so it gets a refusal that says to look again.
-  claim if not (old self).may_prepare(id) {
-    fails :not_your_turn
-  } else if step != old @step {
-    fails :old_step
-  } else if not (old self).is_up(id) {
-    fails :only_the_player
-  }
-
-  // What's rolled is the throw that was prepared, from the player's box, at what's on the court.
-  claim before rolling.roll(pieces, box, rolled) {
-    (old @draft).throw() == rolled
-      and (old self).seat_up() is some(seat)
-      and box == (old self).box_of(seat)
-      and if (old @game).end.court is some(court) {
-        pieces == court.pieces()
-      } else {
-        pieces.is_empty()
-      }
-  }
-
-  @check_preparer(id, step)
-  if not @is_up(id) { fail Refusal.only_the_player }
-  throw = @draft.throw() else fail Refusal.not_ready
-  seat = @seat_up() else panic("a player is up")
-  @game.play(seat, @box_of(seat), throw)
-  @draft = Draft()
-  @step += 1
-}
-
-// Whether this is `was` after its prepared throw has been made, once, by the player who was up. The
-// next throw starts from no choices.
-pub spec fn Match.is_release_of(self, was: Match) -> Bool {
-  was.seat_up() is some(seat)
-    and was.draft.throw() is some(throw)
-    and @game == was.game.after(seat, was.box_of(seat), throw)
-    and @draft.is_empty()
-    and @seats == was.seats
 }
