@@ -36,7 +36,7 @@ fn outcome_of(
   id: Str,
   request: MatchRequest,
 ) -> Outcome {
-  {
+  reporting_refusals(() => {
     match request {
       :visit => Outcome.visited(visit_to(state, caller, id))
       :leave => {
@@ -44,14 +44,19 @@ fn outcome_of(
         :no_content
       }
       :act(:stop_assisting) => {
-        step_down(edit state, tx, id)
+        state.stop_assisting(tx, id)
         :no_content
       }
       :act(action) => :visited(
-        visit_after(edit state, tx, id, (contest, _) => perform(edit contest, tx.user_id, action))
+        visit_after(
+          edit state,
+          tx,
+          id,
+          (contest, _, _) => perform(edit contest, tx.user_id, action),
+        )
       )
     }
-  } catch refusal {
+  }) catch refusal {
     :refused(refusal)
   }
 }

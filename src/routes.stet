@@ -39,15 +39,11 @@ pub fn add_release_route(edit router: http.Router<Text>) {
 data NewMatch is Json { red: List<Text>, blue: List<Text>, ends: EndCount = 4 }
 
 fn create(caller: SignedIn<Text>, request: Request, new: NewMatch) -> Response {
-  database.write(request, caller, (state, tx) => {
-    contest = {
-      red = new.red.map(name => find_person(tx, name))
-      blue = new.blue.map(name => find_person(tx, name))
-      Match(tx.user_id, red, blue, new.ends, state.usual_assistant_of(tx.user_id, tx.members))
-    } catch refusal {
-      fail refusal.to_error()
-    }
-
+  save(caller, request, (state, tx) => {
+    red = new.red.map(name => find_person(tx, name))
+    blue = new.blue.map(name => find_person(tx, name))
+    usual = state.usual_assistant_of(tx.user_id, tx.members)
+    contest = Match(tx.user_id, red, blue, new.ends, usual)
     id = state.add_match(edit tx, contest)
     Created(Visit(id, contest, tx.user_id)).respond()
   })
@@ -78,15 +74,13 @@ fn visit_to(state: State, caller: SignedIn<Text>, id: Str) -> Visit {
 }
 
 fn accept(caller: SignedIn<Text>, request: Request, id: Str) -> Response {
-  database.write(request, caller, (state, tx) => {
-    usual = state.usual_assistant_of(tx.user_id, tx.members)
-    seen = visit_after(edit state, tx, id, (contest, _) => contest.accept(tx.user_id, usual))
-    http.json_of(200, seen)
+  act(caller, request, id, (contest, state, tx) => {
+    contest.accept(tx.user_id, state.usual_assistant_of(tx.user_id, tx.members))
   })
 }
 
 fn leave(caller: SignedIn<Text>, request: Request, id: Str) -> Response {
-  database.write(request, caller, (state, tx) => {
+  save(caller, request, (state, tx) => {
     state.leave_match(tx, id)
     http.empty(204)
   })
@@ -100,16 +94,13 @@ fn name_assistant(
   id: Str,
   new: NewAssistant,
 ) -> Response {
-  act(
-    caller,
-    request,
-    id,
-    (contest, tx) => contest.set_assistant(tx.user_id, find_person(tx, new.name)),
-  )
+  act(caller, request, id, (contest, _, tx) => {
+    contest.set_assistant(tx.user_id, find_person(tx, new.name))
+  })
 }
 
 fn dismiss_assistant(caller: SignedIn<Text>, request: Request, id: Str) -> Response {
-  act(caller, request, id, (contest, tx) => contest.set_assistant(tx.user_id, none))
+  act(caller, request, id, (contest, _, tx) => contest.set_assistant(tx.user_id, none))
 }
 
 data UsualAssistant { name: Text? }
@@ -128,27 +119,19 @@ fn clear_usual_assistant(caller: SignedIn<Text>, request: Request) -> Response {
 }
 
 fn change_usual_assistant(caller: SignedIn<Text>, request: Request, name: Str?) -> Response {
-  database.write(request, caller, (state, tx) => {
-    {
-      assistant = name.map(wanted => find_person(tx, wanted))
-      state.set_usual_assistant(tx, assistant)
-      http.json_of(200, UsualAssistant { name: assistant?.name })
-    } catch refusal {
-      fail refusal.to_error()
-    }
+  save(caller, request, (state, tx) => {
+    assistant = name.map(wanted => find_person(tx, wanted))
+    state.set_usual_assistant(tx, assistant)
+    http.json_of(200, UsualAssistant { name: assistant?.name })
   })
 }
 
 // The reply has no visit, since the caller may now be an outsider.
 fn stop_assisting(caller: SignedIn<Text>, request: Request, id: Str) -> Response {
-  database.write(request, caller, (state, tx) => {
-    step_down(edit state, tx, id)
+  save(caller, request, (state, tx) => {
+    state.stop_assisting(tx, id)
     http.empty(204)
   })
-}
-
-fn step_down(edit state: State, tx: Tx, id: Str) {
-  state.stop_assisting(tx, id) catch Refusal(refusal) { fail refusal.to_error() }
 }
 
 data Choice is Json { step: Int, option: Int }
@@ -158,7 +141,9 @@ data AtStep is Json { step: Int }
 fn choose(caller: SignedIn<Text>, request: Request, id: Str, choice: Choice) -> Response {
   claim before Match.choose(_, _, step, option) { step == choice.step and option == choice.option }
 
-  act(caller, request, id, (contest, tx) => contest.choose(tx.user_id, choice.step, choice.option))
+  act(caller, request, id, (contest, _, tx) => {
+    contest.choose(tx.user_id, choice.step, choice.option)
+  })
 }
 
 fn take_shortcut(
@@ -169,25 +154,22 @@ fn take_shortcut(
 ) -> Response {
   claim before Match.take_shortcut(_, _, step, name) { step == choice.step and name == choice.name }
 
-  act(
-    caller,
-    request,
-    id,
-    (contest, tx) => contest.take_shortcut(tx.user_id, choice.step, choice.name),
-  )
+  act(caller, request, id, (contest, _, tx) => {
+    contest.take_shortcut(tx.user_id, choice.step, choice.name)
+  })
 }
 
 fn go_back(caller: SignedIn<Text>, request: Request, id: Str, at: AtStep) -> Response {
   claim before Match.go_back(_, _, step) { step == at.step }
 
-  act(caller, request, id, (contest, tx) => contest.go_back(tx.user_id, at.step))
+  act(caller, request, id, (contest, _, tx) => contest.go_back(tx.user_id, at.step))
 }
 
 fn release(caller: SignedIn<Text>, request: Request, id: Str, at: AtStep) -> Response {
   // It's the step that the player saw that is checked, and not whichever is current.
   claim before Match.release(_, _, step) { step == at.step }
 
-  act(caller, request, id, (contest, tx) => contest.release(tx.user_id, at.step))
+  act(caller, request, id, (contest, _, tx) => contest.release(tx.user_id, at.step))
 }
 
 // Changes a match, and replies with a fresh visit to it.
@@ -195,24 +177,34 @@ inline fn act(
   caller: SignedIn<Text>,
   request: Request,
   id: Str,
-  action: fn(edit Match, Tx) fails Refusal,
+  action: fn(edit Match, State, Tx) fails Refusal,
 ) -> Response {
-  database.write(request, caller, (state, tx) => {
-    http.json_of(200, visit_after(edit state, tx, id, action))
-  })
+  save(caller, request, (state, tx) => http.json_of(200, visit_after(edit state, tx, id, action)))
 }
 
+// This is apart from `act` so that privacy.stet can call it, as it does `visit_to`.
 inline fn visit_after(
   edit state: State,
   tx: Tx,
   id: Str,
-  action: fn(edit Match, Tx) fails Refusal,
+  action: fn(edit Match, State, Tx) fails Refusal,
 ) -> Visit {
-  changed = state.change_match(tx, id, contest => {
-    action(edit contest, tx) catch refusal { fail refusal.to_error() }
-  })
+  Visit(id, state.change_match(tx, id, action), tx.user_id)
+}
 
-  Visit(id, changed, tx.user_id)
+// Every route here that writes goes through this. A change that fails saves nothing.
+inline fn save(
+  caller: SignedIn<Text>,
+  request: Request,
+  change: fn(edit State, edit Tx) -> Response fails Refusal | error.Error,
+) -> Response {
+  database.write(request, caller, (state, tx) => {
+    reporting_refusals(() => change(edit state, edit tx))
+  })
+}
+
+inline fn reporting_refusals<T>(attempt: fn() -> T fails Refusal | error.Error) -> T {
+  attempt() catch Refusal(refusal) { fail refusal.to_error() }
 }
 
 // `by_name` would leave out a name with an @, as an unconfirmed email address. Here it's just a

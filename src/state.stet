@@ -315,9 +315,14 @@ pub fn State.matches_for(
 }
 
 // Returns the match as it is after the change.
-pub fn State.change_match<E>(edit self, tx: Tx, id: Str, change: fn(edit Match) fails E) -> Match {
+pub fn State.change_match(
+  edit self,
+  tx: Tx,
+  id: Str,
+  change: fn(edit Match, State, Tx) fails Refusal,
+) -> Match {
   var contest = @find_match(tx.user_id, id)
-  change(edit contest)
+  change(edit contest, self, tx)
   @matches.put(id, contest)
   contest
 }
