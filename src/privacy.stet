@@ -2,11 +2,14 @@
 // calls this code, and `stet prove` proves it.
 part of routes
 
-// Every request that names a match, with its inputs. Add a case for each new route.
-pub type MatchRequest = visit | leave | act(Action)
+// A request that names a match is a visit, or an action that's sent through `act` or `withdraw`.
+// The proofs cover every action both ways, so it doesn't matter which its handler calls.
+pub type MatchRequest = visit | act(Action) | withdraw(Action)
 
+// Every change that a request can make to a match, with its inputs. Add a case for each new route.
 pub type Action =
   | accept(usual: Person?)
+  | leave
   | set_assistant(Person?)
   | stop_assisting
   | choose(step: Int, option: Int)
@@ -17,6 +20,7 @@ pub type Action =
 fn perform(edit contest: Match, user_id: Str, action: Action) {
   match action {
     :accept(usual) => contest.accept(user_id, usual)
+    :leave => contest.leave(user_id)
     :set_assistant(person) => contest.set_assistant(user_id, person)
     :stop_assisting => contest.stop_assisting(user_id)
     :choose(step, option) => contest.choose(user_id, step, option)
@@ -36,25 +40,14 @@ fn outcome_of(
   id: Str,
   request: MatchRequest,
 ) -> Outcome {
-  reporting_refusals(() => {
-    match request {
-      :visit => Outcome.visited(visit_to(state, caller, id))
-      :leave => {
-        state.leave_match(tx, id)
-        :no_content
-      }
-      :act(:stop_assisting) => {
-        state.stop_assisting(tx, id)
-        :no_content
-      }
-      :act(action) => :visited(
-        visit_after(
-          edit state,
-          tx,
-          id,
-          (contest, _, _) => perform(edit contest, tx.user_id, action),
-        )
-      )
+  reporting_refusals(() => match request {
+    :visit => Outcome.visited(visit_to(state, caller, id))
+    :act(action) => :visited(
+      visit_after(edit state, tx, id, (contest, _, _) => perform(edit contest, tx.user_id, action))
+    )
+    :withdraw(action) => {
+      state.withdraw(tx, id, contest => perform(edit contest, tx.user_id, action))
+      :no_content
     }
   }) catch refusal {
     :refused(refusal)

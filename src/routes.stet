@@ -80,10 +80,7 @@ fn accept(caller: SignedIn<Text>, request: Request, id: Str) -> Response {
 }
 
 fn leave(caller: SignedIn<Text>, request: Request, id: Str) -> Response {
-  save(caller, request, (state, tx) => {
-    state.leave_match(tx, id)
-    http.empty(204)
-  })
+  withdraw(caller, request, id, (contest, tx) => contest.leave(tx.user_id))
 }
 
 data NewAssistant is Json { name: Text }
@@ -101,6 +98,10 @@ fn name_assistant(
 
 fn dismiss_assistant(caller: SignedIn<Text>, request: Request, id: Str) -> Response {
   act(caller, request, id, (contest, _, tx) => contest.set_assistant(tx.user_id, none))
+}
+
+fn stop_assisting(caller: SignedIn<Text>, request: Request, id: Str) -> Response {
+  withdraw(caller, request, id, (contest, tx) => contest.stop_assisting(tx.user_id))
 }
 
 data UsualAssistant { name: Text? }
@@ -123,14 +124,6 @@ fn change_usual_assistant(caller: SignedIn<Text>, request: Request, name: Str?) 
     assistant = name.map(wanted => find_person(tx, wanted))
     state.set_usual_assistant(tx, assistant)
     http.json_of(200, UsualAssistant { name: assistant?.name })
-  })
-}
-
-// The reply has no visit, since the caller may now be an outsider.
-fn stop_assisting(caller: SignedIn<Text>, request: Request, id: Str) -> Response {
-  save(caller, request, (state, tx) => {
-    state.stop_assisting(tx, id)
-    http.empty(204)
   })
 }
 
@@ -190,6 +183,20 @@ inline fn visit_after(
   action: fn(edit Match, State, Tx) fails Refusal,
 ) -> Visit {
   Visit(id, state.change_match(tx, id, action), tx.user_id)
+}
+
+// Leaves a match, or stops assisting in it. The reply has no visit, since the caller may now be an
+// outsider.
+inline fn withdraw(
+  caller: SignedIn<Text>,
+  request: Request,
+  id: Str,
+  action: fn(edit Match, Tx) fails Refusal,
+) -> Response {
+  save(caller, request, (state, tx) => {
+    state.withdraw(tx, id, contest => action(edit contest, tx))
+    http.empty(204)
+  })
 }
 
 // Every route here that writes goes through this. A change that fails saves nothing.

@@ -197,7 +197,7 @@ pub State is saved_state.Stored {
       earlier.seats.all(seat => {
         :taken(player, _) = seat else return true
         player.id == tx.user_id
-          or not steps_down(tx.user_id, player.id, was, now)
+          or not stops_assisting(tx.user_id, player.id, was, now)
           or usual_assistants.get(player.id) != tx.user_id
       })
     })
@@ -212,7 +212,7 @@ pub State is saved_state.Stored {
       or usual_assistants.all_changes(before.usual_assistants, (player_id, _, _) => {
         not matches.all_changes(
           before.matches,
-          (_, was, now) => not steps_down(tx.user_id, player_id, was, now),
+          (_, was, now) => not stops_assisting(tx.user_id, player_id, was, now),
         )
       })
 
@@ -233,7 +233,7 @@ pub State is saved_state.Stored {
 }
 
 // A seat never passes to someone else. Only its own person can accept it, give it up or name its
-// assistant, though an assistant may step down.
+// assistant, though an assistant may stop assisting.
 fn may_change_seat(user_id: Str, was: Seat, now: Seat) -> Bool {
   if now == was { return true }
   match (was, now) {
@@ -246,7 +246,7 @@ fn may_change_seat(user_id: Str, was: Seat, now: Seat) -> Bool {
 }
 
 // Whether this user was assisting that player in the match, and no longer is.
-fn steps_down(user_id: Str, player_id: Str, was: Match?, now: Match?) -> Bool {
+fn stops_assisting(user_id: Str, player_id: Str, was: Match?, now: Match?) -> Bool {
   was is some(earlier)
     and earlier.assists(user_id, player_id)
     and not (now is some(later) and later.assists(user_id, player_id))
@@ -327,18 +327,14 @@ pub fn State.change_match(
   contest
 }
 
-pub fn State.stop_assisting(edit self, tx: Tx, id: Str) {
+// The caller leaves a match, or just stops assisting in it, as `change` says. Either way they stop
+// assisting everyone there, so they're no longer the usual assistant of those players.
+pub fn State.withdraw<E>(edit self, tx: Tx, id: Str, change: fn(edit Match) fails E) {
   var contest = @find_match(tx.user_id, id)
-  @resign_as_usual(tx.user_id, contest)
-  contest.stop_assisting(tx.user_id)
-  @matches.put(id, contest)
-}
+  @stop_being_usual_assistant(tx.user_id, contest)
+  change(edit contest)
 
-// A match is kept for as long as it has a player, so each one counts toward someone's limit.
-pub fn State.leave_match(edit self, tx: Tx, id: Str) {
-  var contest = @find_match(tx.user_id, id)
-  @resign_as_usual(tx.user_id, contest)
-  contest.leave(tx.user_id)
+  // A match is kept for as long as it has a player, so each one counts toward someone's limit.
   if contest.seats.any(seat => seat.is_taken()) {
     @matches.put(id, contest)
   } else {
@@ -347,7 +343,7 @@ pub fn State.leave_match(edit self, tx: Tx, id: Str) {
 }
 
 // This person stops being the usual assistant of the players whom they assist in that match.
-fn State.resign_as_usual(edit self, person_id: Str, contest: Match) {
+fn State.stop_being_usual_assistant(edit self, person_id: Str, contest: Match) {
   claim every id: Text {
     was = (old @usual_assistants).row(id)
     @usual_assistants.row(id)
@@ -402,7 +398,7 @@ pub fn State.remove_member(edit self, edit tx: Tx, _member_id: Str) -> Bool {
   State { matches: _, usual_assistants: _ } = self
 
   if @matches.all_with_key(it => it.person, tx.user_id).limit(1).keys() is [id] {
-    @leave_match(tx, id)
+    @withdraw(tx, id, contest => contest.leave(tx.user_id))
   } else if @usual_assistants.all_with_key(it => it.assistant, tx.user_id).limit(1).keys() is [id] {
     @usual_assistants.remove(id)
   } else if @usual_assistants.has(tx.user_id) {

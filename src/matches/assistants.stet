@@ -49,7 +49,7 @@ pub fn Match.set_assistant(edit self, id: Str, take assistant: Person?) {
   fail Refusal.not_a_player
 }
 
-// Steps down as the assistant of every player whom this person assists.
+// This person stops assisting every player whom they assist in the match.
 pub fn Match.stop_assisting(edit self, id: Str) {
   claim succeeds == any seat in old @seats { seat.gives_role(id, :assistant) }
   claim if succeeds { @differs_only_in_seats(old self) } else { identical(self, old self) }
@@ -76,9 +76,10 @@ pub fn Match.stop_assisting(edit self, id: Str) {
   claim @includes(id) == any seat in old @seats { seat.person()?.id == id }
 
   if not @seats.any(seat => seat.assistant()?.id == id) { fail Refusal.not_assisting }
-  for edit seat in @seats {
-    if seat is :taken(player, some(assistant)) and assistant.id == id {
-      seat = :taken(player, none)
-    }
-  }
+  for edit seat in @seats { seat.stop_assisting(id) }
+}
+
+// Leaves this seat's player with no assistant, if it was this person.
+fn Seat.stop_assisting(edit self, id: Str) {
+  if self is :taken(player, some(assistant)) and assistant.id == id { self = :taken(player, none) }
 }

@@ -174,8 +174,8 @@ pub fn Match.leave(edit self, id: Str) {
   for edit seat in @seats {
     if seat.person()?.id == id {
       seat = if has_begun { :vacated } else { :declined }
-    } else if seat is :taken(player, some(assistant)) and assistant.id == id {
-      seat = :taken(player, none)
+    } else {
+      seat.stop_assisting(id)
     }
   }
 }
