@@ -1,4 +1,6 @@
-// The stored data, and the rules that every change to it has to follow.
+// The stored data, its rules, and the only ways to read and change it.
+part rules
+
 import error
 import server/http { SignedIn }
 import server/members { Members }
@@ -48,234 +50,120 @@ pub const database = saved_state.Database<State>.new()
 pub State is saved_state.Stored {
   keeps_members = true
 
+  // `keeps_rule` checks a rule at each save, and the `proved require` after it shows that no route
+  // can break it. That only works in this function, so rules.stet has just what each rule tests.
   fn rules(before: State, after: State, edit tx: Tx) {
     // A new table won't compile until it's listed here.
-    State { matches, usual_assistants } = after
+    State { matches: _, usual_assistants: _ } = after
 
-    only_insiders = matches.all_changes(before.matches, (_, was, now) => {
-      (was else now) is some(contest) and contest.includes(tx.user_id)
-    })
+    // --- Matches and their seats ---
 
-    kept_only_insiders = tx.keeps_rule("only the people in a match can change it", only_insiders)
+    kept_only_insiders = tx.keeps_rule(
+      "only the people in a match can change it",
+      only_insiders(before, after, tx.user_id),
+    )
     proved require kept_only_insiders
 
-    only_own_seat = matches.all_changes(before.matches, (_, was, now) => {
-      (some(earlier), some(later)) = (was, now) else return true
-      later.seats.size == earlier.seats.size
-        and every at, seat in earlier.seats { may_change_seat(tx.user_id, seat, later.seats[at]) }
-    })
-
-    kept_only_own_seat = tx.keeps_rule("nobody can take or change another's seat", only_own_seat)
-    proved require kept_only_own_seat
-
-    // Otherwise a side that's losing, or has lost, could wipe out the result.
-    stays_begun = matches.all_changes(before.matches, (_, was, now) => {
-      (some(earlier), some(later)) = (was, now) else return true
-      earlier.stage() is :inviting | :called_off or later.stage() is not (:inviting | :called_off)
-    })
-
-    kept_stays_begun = tx.keeps_rule("a match that has begun can't be called off", stays_begun)
-    proved require kept_stays_begun
-
-    starts_fresh = matches.all_changes(before.matches, (_, was, now) => {
-      (none, some(contest)) = (was, now) else return true
-      contest.game == Game(contest.game.end_count)
-        and contest.draft == Draft()
-        and contest.seats.all(seat => {
-          seat is :invited(_) or (seat is :taken(host, _) and host.id == tx.user_id)
-        })
-    })
-
-    kept_starts_fresh =
-      tx.keeps_rule("a new match is unplayed, and seats only its host", starts_fresh)
+    kept_starts_fresh = tx.keeps_rule(
+      "a new match is unplayed, and seats only its host",
+      starts_fresh(before, after, tx.user_id),
+    )
     proved require kept_starts_fresh
 
-    // By the rules above, the only seat that's newly taken is the caller's.
-    usual_id = before.usual_assistants.get(tx.user_id)
-    only_usual_comes_in = matches.all_changes(before.matches, (_, was, now) => {
-      contest = now else return true
-      brings_only(usual_id, was, contest)
-    })
-
-    kept_only_usual_comes_in = tx.keeps_rule(
-      "a player starts with no assistant but their usual one, and never an opponent",
-      only_usual_comes_in,
+    kept_only_own_seat = tx.keeps_rule(
+      "nobody can take or change another's seat",
+      only_own_seat(before, after, tx.user_id),
     )
-    proved require kept_only_usual_comes_in
+    proved require kept_only_own_seat
 
-    only_the_player_throws = matches.all_changes(before.matches, (_, was, now) => {
-      (some(earlier), some(later)) = (was, now) else return true
-      later.game == earlier.game or earlier.is_up(tx.user_id)
-    })
+    kept_stays_begun =
+      tx.keeps_rule("a match that has begun can't be called off", stays_begun(before, after))
+    proved require kept_stays_begun
+
+    kept_only_the_last_player = tx.keeps_rule(
+      "a match is kept until its last player leaves",
+      only_the_last_player(before, after, tx.user_id),
+    )
+    proved require kept_only_the_last_player
+
+    // --- Throws ---
 
     kept_only_the_player_throws = tx.keeps_rule(
       "only the player who's up can change the court or the score",
-      only_the_player_throws,
+      only_the_player_throws(before, after, tx.user_id),
     )
     proved require kept_only_the_player_throws
 
-    only_by_release = matches.all_changes(before.matches, (_, was, now) => {
-      (some(earlier), some(later)) = (was, now) else return true
-      later.game == earlier.game or uses_up_ready_throw(earlier, later)
-    })
-
-    kept_only_by_release =
-      tx.keeps_rule("the court changes only by a throw that was already prepared", only_by_release)
+    kept_only_by_release = tx.keeps_rule(
+      "the court changes only by a throw that was already prepared",
+      only_by_release(before, after),
+    )
     proved require kept_only_by_release
 
     // The new court and score are exactly that throw's. This is proved and not guarded, since a
     // guard would roll every ball twice.
     if not tx.skips_proof {
       proved require every id: Text {
-        if before.matches.row(id) is some(earlier) and matches.row(id) is some(later) {
+        if before.matches.row(id) is some(earlier) and after.matches.row(id) is some(later) {
           later.game == earlier.game or later.is_release_of(earlier)
         }
       }
     }
 
-    // A step that came back would make an old press count again, and anyone who could move it on
-    // could keep a player from ever throwing.
-    step_moves_on = matches.all_changes(before.matches, (_, was, now) => {
-      (some(earlier), some(later)) = (was, now) else return true
-      if later.draft == earlier.draft and later.game == earlier.game {
-        later.step == earlier.step
-          or (later.step > earlier.step and earlier.may_prepare(tx.user_id))
-      } else {
-        later.step > earlier.step
-      }
-    })
-
-    kept_step_moves_on =
-      tx.keeps_rule("the step moves on with the throw, and never back", step_moves_on)
+    kept_step_moves_on = tx.keeps_rule(
+      "the step moves on with the throw, and never back",
+      step_moves_on(before, after, tx.user_id),
+    )
     proved require kept_step_moves_on
-
-    only_own_draft = matches.all_changes(before.matches, (_, was, now) => {
-      (some(earlier), some(later)) = (was, now) else return true
-      later.draft == earlier.draft or earlier.may_prepare(tx.user_id)
-    })
 
     kept_only_own_draft = tx.keeps_rule(
       "only the player or their assistant can change a prepared throw",
-      only_own_draft,
+      only_own_draft(before, after, tx.user_id),
     )
     proved require kept_only_own_draft
 
-    // A change of seats alone could show a teammate the choices, and let them release the throw.
-    draft_stays_put = matches.all_changes(before.matches, (_, was, now) => {
-      (some(earlier), some(later)) = (was, now) else return true
-      (some(was_up), some(now_up)) = (earlier.seat_up(), later.seat_up()) else return true
-      now_up == was_up or later.draft == Draft()
-    })
-
-    kept_draft_stays_put =
-      tx.keeps_rule("a prepared throw never passes to another player", draft_stays_put)
+    kept_draft_stays_put = tx.keeps_rule(
+      "a prepared throw never passes to another player",
+      draft_stays_put(before, after),
+    )
     proved require kept_draft_stays_put
 
-    only_the_last_player = matches.all_changes(before.matches, (_, was, now) => {
-      (some(earlier), none) = (was, now) else return true
-      earlier.seats.all(seat => not seat.is_taken() or seat.person()?.id == tx.user_id)
-    })
-
-    kept_only_the_last_player =
-      tx.keeps_rule("a match is kept until its last player leaves", only_the_last_player)
-    proved require kept_only_the_last_player
-
-    // An assistant clears it by stopping, or by deleting their account.
-    only_own_usual = usual_assistants.all_changes(before.usual_assistants, (id, was, now) => {
-      if id == tx.user_id { now != id } else { was == tx.user_id and now is none }
-    })
+    // --- Usual assistants ---
 
     kept_only_own_usual = tx.keeps_rule(
       "only a member can choose their usual assistant, who is someone else",
-      only_own_usual,
+      only_own_usual(before, after, tx.user_id),
     )
     proved require kept_only_own_usual
 
-    // Otherwise they'd be back in the player's next match.
-    stays_stopped = matches.all_changes(before.matches, (_, was, now) => {
-      earlier = was else return true
-      earlier.seats.all(seat => {
-        :taken(player, _) = seat else return true
-        player.id == tx.user_id
-          or not stops_assisting(tx.user_id, player.id, was, now)
-          or usual_assistants.get(player.id) != tx.user_id
-      })
-    })
+    kept_only_usual_comes_in = tx.keeps_rule(
+      "a player starts with no assistant but their usual one, and never an opponent",
+      only_usual_comes_in(before, after, tx.user_id),
+    )
+    proved require kept_only_usual_comes_in
 
     kept_stays_stopped = tx.keeps_rule(
       "whoever stops assisting a player is no longer their usual assistant",
-      stays_stopped,
+      stays_stopped(before, after, tx.user_id),
     )
     proved require kept_stays_stopped
 
-    only_by_stopping = matches.all_changes(before.matches, (_, _, _) => false)
-      or usual_assistants.all_changes(before.usual_assistants, (player_id, _, _) => {
-        not matches.all_changes(
-          before.matches,
-          (_, was, now) => not stops_assisting(tx.user_id, player_id, was, now),
-        )
-      })
-
     kept_only_by_stopping = tx.keeps_rule(
       "a usual assistant changes along with a match only if they stop assisting that player there",
-      only_by_stopping,
+      only_by_stopping(before, after, tx.user_id),
     )
     proved require kept_only_by_stopping
 
+    // --- A limit that an honest request can reach, so it has a message and no proof ---
+
     // Invitations don't count, or others could use up someone's room.
-    playing = matches.count_by(it => it.role, (tx.user_id, Role.player.name))
+    playing = after.matches.count_by(it => it.role, (tx.user_id, Role.player.name))
     tx.guard_rule(
       "a member plays in at most 1,000 matches",
       playing <= 1_000,
       message: "You are in too many matches. Leave an old one first.",
     )
   }
-}
-
-// A seat never passes to someone else. Only its own person can accept it, give it up or name its
-// assistant, though an assistant may stop assisting.
-fn may_change_seat(user_id: Str, was: Seat, now: Seat) -> Bool {
-  if now == was { return true }
-  match (was, now) {
-    (:invited(person) | :taken(person, _), :declined | :vacated) => person.id == user_id
-    (:invited(guest), :taken(player, _)) => player == guest and guest.id == user_id
-    (:taken(player, assistant), :taken(successor, new_assistant)) => successor == player
-      and (player.id == user_id or (assistant?.id == user_id and new_assistant is none))
-    (_, :invited(_)) | (:declined | :vacated, _) => false
-  }
-}
-
-// Whether this user was assisting that player in the match, and no longer is.
-fn stops_assisting(user_id: Str, player_id: Str, was: Match?, now: Match?) -> Bool {
-  was is some(earlier)
-    and earlier.assists(user_id, player_id)
-    and not (now is some(later) and later.assists(user_id, player_id))
-}
-
-// Whether each seat that's newly taken has that assistant or none, and not an opponent.
-fn brings_only(usual_id: Str?, was: Match?, now: Match) -> Bool {
-  claim if was is some(earlier) and now.fills_no_seat_of(earlier) { result }
-  claim result or any at, seat in now.seats {
-    seat is :taken(_, some(assistant))
-      and (assistant.id != usual_id or now.opposes(assistant.id, at))
-      and not (was is some(earlier) and earlier.seats.get(at) == seat)
-  }
-
-  every at, seat in now.seats {
-    was_seated = was is some(earlier) and at < earlier.seats.size and earlier.seats[at].is_taken()
-    if not was_seated and seat is :taken(_, some(assistant)) {
-      assistant.id == usual_id and not now.opposes(assistant.id, at)
-    } else {
-      true
-    }
-  }
-}
-
-// The throw has to be complete before the change begins, so the last choice can't also release it.
-fn uses_up_ready_throw(earlier: Match, later: Match) -> Bool {
-  earlier.draft.throw() is some(throw)
-    and later.game.reports.last()?.throw == throw
-    and later.draft == Draft()
 }
 
 // Returns the new match's id.
