@@ -85,15 +85,8 @@ pub fn Game.latest_throw(self, seat: Size) -> Throw? {
 pub fn Game.play(edit self, seat: Size, box: ThrowingBox, throw: Throw) uses nothing {
   proved require not @is_over()
 
-  // An end is scored when its last ball is thrown and not before, and earlier ends stay as they
-  // were.
-  claim if (old @end).court is not none and (old @end).red_left + (old @end).blue_left == 1 {
-    @finished.size == (old @finished).size + 1 and @finished[..@finished.size - 1] == old @finished
-  } else if (old @end).red_left + (old @end).blue_left > 1 {
-    @finished == old @finished
-  }
-
-  // The court that's scored is the one that the end's last ball left.
+  // An end is scored when its last ball is thrown and not before, on the court that this ball left.
+  // Earlier ends stay as they were.
   spec played = (old @end).after(box, throw)
   claim if played.next_side() is none {
     played.court is some(court)

@@ -82,17 +82,7 @@ pub fn Match.seat_up(self) -> Size? {
 }
 
 pub fn Match.is_up(self, id: Str) -> Bool {
-  // The store's rules call this too, so only this claim would notice if it let in an assistant or
-  // an opponent.
-  claim if result {
-    any at in 0..@seats.size {
-      @seats[at] is :taken(player, _)
-        and player.id == id
-        and @game.end.next_side() == ends.side_at(at)
-    }
-  }
-
-  // Nor is it a teammate, and the player whose turn it is can't be left out.
+  // The store's rules call this too, so only this claim would notice a slip in it.
   claim result == any at, seat in @seats {
     @seat_up() == at and seat is :taken(player, _) and player.id == id
   }
