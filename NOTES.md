@@ -33,7 +33,8 @@
   throws the first ball.
 - A jack that's thrown out, or short of the V line, passes to the next seat, which is an opponent's.
 - A jack that's knocked out, or back over the V line, goes on the cross, or just in front of it if a
-  ball is in the way.
+  ball is in the way. The report says "put back at the cross" either way.
+- "It moved" in a report names any ball that moved at all, even by less than a millimetre.
 - A ball is out once it touches a side line or the back line, or if it stops behind the throwing
   line. A side with no ball in play lies farther away than one that has any.
 - Distances are between the balls' surfaces, rounded down to a millimetre. Equal readings are a tie.
@@ -46,8 +47,9 @@
   one.
 - Directions are whole degrees, up to 62 either way, and a throw rolls 0.6 m to 13 m in steps of
   10 cm. Any throw, including the jack's, may be soft, medium or hard. That only affects collisions.
-- A hint on a list can be wrong about the barest graze, because strength shifts a ball's line by
-  about a millimetre. The last word before a release is exact.
+- Strength shifts a ball's line by about a millimetre. So a hint on a list can be wrong about the
+  barest graze, or name the wrong one of two balls that are met almost at once. The last word before
+  a release is exact.
 - Equal scores after the last end are a draw. There's no tie-break.
 - A visit lists the last 26 throws.
 
@@ -63,7 +65,8 @@
 
 ### People
 - Any member may invite any other, or name them as an assistant or a usual assistant, without
-  asking first. Nobody is told whose usual assistant they are.
+  asking first. Nobody can block a member who keeps doing so, and nobody is told whose usual
+  assistant they are.
 - A name belongs to whoever joined under it first. One with an @ isn't checked as an email address.
 - A player has one assistant at most, who may be anyone else, even an opponent.
 - An assistant can stop at any stage, and may be named again later. They keep their own assistant,
@@ -79,4 +82,5 @@
 - Someone who leaves can no longer see the match, and isn't named in it. It's deleted when its last
   player leaves. Deleting an account leaves all of its matches.
 - A member can be a player in 1,000 matches, including finished ones that they haven't left.
-- A login lasts 30 days. A throw that's being prepared outlasts it.
+- A login lasts 30 days, but a member's 21st ends their least recently used one. A throw that's being
+  prepared outlasts a login.

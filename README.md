@@ -71,7 +71,7 @@ stage is `inviting`, `called_off`, `playing`, `forfeited` or `finished`.
 
 | Request | Body | What it does |
 |-|-|-|
-| `POST /join`, `POST /login` | `name`, `password` | Returns the `token` that the other requests need |
+| `POST /join`, `POST /login` | `name`, `password` | Returns the `token` that the other requests need. Keep the password, since nothing changes or resets it |
 | `POST /logout` | | Ends the session |
 | `DELETE /me` | `password` | Deletes your account. However recent the login, a wrong or missing password gets 403 and changes nothing |
 | `GET /me/assistant` | | Gives the `name` of your usual assistant, or null |
@@ -100,7 +100,8 @@ answer that, and otherwise it isn't their turn. Never send the same press again 
 
 To retry another write safely, such as an invitation, send an `idempotency-key` header. If it was
 done in the last day, the repeat gets 409 `already_done`, and not the first reply, unless that was an
-empty 204. A refusal has an `error` code and a plain `message`. NOTES.md has the finer rules of play.
+empty 204. A repeated join is the exception, and gets 409 `taken`, so log in instead. A refusal has an
+`error` code and a plain `message`. NOTES.md has the finer rules of play.
 
 ### Your usual assistant
 If the same person usually assists you, say so once:
@@ -162,9 +163,12 @@ The descriptions repeat a name as it is, so joining also refuses one that:
 - or has both a letter from A to Z, in either case, and a Greek or Cyrillic character (U+0370 to
   U+052F).
 
-Each of these gets 400 `bad_name`, with a message that says what to change. These rules won't stop every
-look-alike: "rnaya" can still join beside "maya", and so can a name that's all Cyrillic. A member who
-joined before these rules keeps their name, and the descriptions still repeat it.
+Each of these gets 400 `bad_name`, with a message that says what to change. A member who joined
+before these rules keeps their name, and the descriptions still repeat it.
+
+The rules don't stop every name that could mislead. "you and sam" and "red 1" can join, and so can
+"rnaya" beside "maya", or a look-alike that's all Cyrillic. "O’Neil", with a curly apostrophe, and
+"O'Neil" are different members.
 
 ## How it's checked
 
