@@ -28,39 +28,34 @@
 
 ## Other rules
 ### Playing
-- The court, the boxes, the V line and the six balls a side are those of official boccia.
-- Red throws the first jack, and it moves one seat to the right for each end. Whoever places the jack
-  throws the first ball.
+- The court, the boxes and the V line are those of official boccia, and the players take the middle
+  boxes.
+- Red throws the first jack, and it moves one seat to the right for each end.
 - A jack that's thrown out, or short of the V line, passes to the next seat, which is an opponent's.
-- A jack that's knocked out, or back over the V line, goes on the cross, or just in front of it if a
-  ball is in the way. The report says "put back at the cross" either way.
+- A jack that's knocked back over the V line is out of play too. If a ball is on the cross, the jack
+  goes just in front of it, and the report still says "put back at the cross".
 - "It moved" in a report names any ball that moved at all, even by less than a millimetre.
-- A ball is out once it touches a side line or the back line, or if it stops behind the throwing
-  line. A side with no ball in play lies farther away than one that has any.
-- Distances are between the balls' surfaces, rounded down to a millimetre. Equal readings are a tie.
-- If the sides' nearest balls are equally close, neither side scores.
-- If neither side lies farther away, the side that threw last throws again.
+- A ball that stops behind the throwing line is out. A side with no ball in play lies farther away than
+  one that has any.
+- Distances are between the balls' surfaces, rounded down to a millimetre. If the sides' nearest balls
+  read the same, neither would score. If neither side lies farther away, the one that threw last throws
+  again.
+- Teammates share their side's balls in a fixed rotation, so a quick one can't throw ahead of a slow
+  one.
 - There's no deadline for a player who stays away. The others can wait, or leave the match.
 - A match has one count of steps, so a player's next menu tells them how many presses the others
   made, though not what they chose.
-- Teammates share their side's balls in a fixed rotation, so a quick one can't throw ahead of a slow
-  one.
-- Directions are whole degrees, up to 62 either way, and a throw rolls 0.6 m to 13 m in steps of
-  10 cm. Any throw, including the jack's, may be soft, medium or hard. That only affects collisions.
 - Strength shifts a ball's line by about a millimetre. So a hint on a list can be wrong about the
   barest graze, or name the wrong one of two balls that are met almost at once. The last word before
   a release is exact.
-- Equal scores after the last end are a draw. There's no tie-break.
 - A visit lists the last 26 throws.
 
 ### Shortcuts
 - "Toward" is the nearest whole degree from where the ball starts to the target's centre. Balls in
   the way make no difference.
 - `knock` aims at the lower-numbered of two balls whose readings are equal. If its direction, once
-  rounded, is beyond 62 degrees, it isn't offered, and no other ball takes that one's place.
-- `last` is the latest throw of the player who's up, from any end, even if it was a jack or went out.
-  It's never a teammate's or the assistant's.
-- The shortcut that starts a throw isn't one of its 40 adjustments, and nor is one that was taken back.
+  rounded, is beyond 62 degrees, no other ball takes that one's place.
+- `last` may be from any end, and may have been a jack or gone out.
 - A player and their assistant get the same shortcuts, in the same words.
 
 ### People
@@ -69,18 +64,17 @@
   assistant they are.
 - A name belongs to whoever joined under it first. One with an @ isn't checked as an email address.
 - A player has one assistant at most, who may be anyone else, even an opponent.
-- An assistant can stop at any stage, and may be named again later. They keep their own assistant,
-  and someone who only assisted becomes an outsider.
-- A usual assistant who stops assisting, or leaves a match, is still the usual one of anyone whom they
-  weren't assisting there. If such a player then accepts a seat in that match, they come back in to
-  assist that player alone.
-- Deleting a usual assistant's account takes them out of the matches that they came into, as it does
-  any assistant. Someone who then joins under that name is nobody's usual assistant.
+- An assistant can stop at any stage. They keep their own assistant, and someone who only assisted
+  becomes an outsider.
+- Someone who has stopped assisting in a match, or left it, comes back in if another player whose usual
+  assistant they are then accepts a seat. They assist that player alone.
 - If anyone declines or leaves before play begins, the match is off. After that, the next teammate
   throws for a player who has left, and starts from no choices. A side with no players left forfeits,
   unless the match is already over.
-- Someone who leaves can no longer see the match, and isn't named in it. It's deleted when its last
-  player leaves. Deleting an account leaves all of its matches.
+- Someone who leaves can no longer see the match, and isn't named in it. Their assistant no longer
+  assists them there. The match is deleted when its last player leaves.
+- Deleting an account leaves all of its matches. Someone who then joins under that name is in none of
+  them, and is nobody's usual assistant.
 - A member can be a player in 1,000 matches, including finished ones that they haven't left.
 - A login lasts 30 days, but a member's 21st ends their least recently used one. A throw that's being
   prepared outlasts a login.

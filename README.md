@@ -1,21 +1,42 @@
 # Boccia at Your Pace
 
-An HTTP service for correspondence boccia. A throw is seven untimed choices from short lists, or one
-shortcut, so playing well never depends on a steady hand. An assistant may prepare the throw, but only
-the player can release the ball. The service rolls it, measures the court, and describes it in plain
-words.
+This is an HTTP service for playing boccia by correspondence. It's for people who want to play with
+distant teammates, and whose hands may not be steady or quick, such as a teenager with cerebral palsy.
+You build a throw from a few short lists, and take as long as you like. An assistant may prepare it for
+you, but only you can release the ball. The service then rolls it, measures the court, and describes
+what happened in plain words.
 
-## Running it
+## Boccia in brief
+
+Two sides, red and blue, roll balls as close as they can to a white target ball, the *jack*. A side
+has one to three players, who share its six balls. Each player throws from one of six *boxes*, which
+are numbered from the left. The court in front of them is 6 m wide and 10 m long, and a ball that
+touches its side or back line is out.
+
+A match is played in rounds, which are called *ends*. An end begins when a player throws the jack,
+which has to stay in the court and pass the *V line*, 1.5 m to 3 m away. That player also throws the
+first ball. From then on, the side that lies farther from the jack throws next, unless it has no balls
+left. Whoever has the next throw is *up*. A ball may knock others aside, and a jack that's knocked
+out of play is put back at the *cross*, in the middle of the court.
+
+When all twelve balls have been thrown, the closer side scores one point for each ball that's closer
+than the other side's nearest. The side with more points after the last end wins, and equal scores are
+a draw.
+
+## Starting the server
+
+Build it, and leave it running:
 
     stet build
     tmp/main
 
-It listens on 127.0.0.1:8080 and keeps its data in data/. `HOST`, `PORT` and `DATA` change those,
-and `HOSTS` lists the names that it answers to.
+It listens on 127.0.0.1:8080 and keeps its data in data/. The environment variables `HOST`, `PORT` and
+`DATA` change those, and `HOSTS` lists the names that it answers to.
 
 ## Playing
 
-Two people join, and Maya invites Sam:
+Run this example in another terminal, on a server with no members yet. It needs bash, and curl 7.82 or
+later. First, two people join, Maya invites Sam, and he accepts:
 
     send() { curl -s "127.0.0.1:8080$2" -H "Authorization: Bearer $1" --json "$3"; echo; }
     field() { sed "s/^[^[]*\"$1\":\"\([^\"]*\)\".*/\1/"; }
@@ -25,7 +46,11 @@ Two people join, and Maya invites Sam:
     match=/matches/$(send $maya /matches '{"red": ["maya"], "blue": ["sam"]}' | field id)
     send $sam $match/accept '{}'
 
-Maya narrows down the jack's direction, strength and softness, and releases it:
+A throw takes seven choices. Three narrow down its direction, to a whole degree up to 62 either way.
+Three more narrow down how far it rolls, from 0.6 m to 13.0 m in steps of 10 cm. The last makes the
+ball soft, medium or hard, which only matters in a collision. Each choice or other *press* quotes the
+match's current `step`, which then goes up by one. Maya chooses to throw the jack 5 m straight ahead,
+and releases it:
 
     step=0
     for option in 3 3 3 2 4 5 2; do
@@ -34,8 +59,8 @@ Maya narrows down the jack's direction, strength and softness, and releases it:
     done
     send $maya $match/release '{"step": 7}'
 
-Each reply is a *visit*. Its `description` is a list of sentences, and the player who's up and their
-assistant also get a `menu`. Here is part of the last one:
+Each reply is a *visit*, which shows the match as it now stands. Its `description` is a list of
+sentences, and the player who's up and their assistant also get a `menu`. Here is part of the last one:
 
     "description": [
       "It's your turn to throw a ball for red, from box 3.",
@@ -60,12 +85,16 @@ assistant also get a `menu`. Here is part of the last one:
       "can_release": false
     }
 
-For her first ball, Maya takes her last throw again, makes it a little shorter, and releases it:
+A *shortcut* saves the seven choices. For her first ball, Maya takes her last throw again, makes it a
+little shorter, and releases it:
 
     send $maya $match/shortcut '{"step": 8, "name": "last"}'
     send $maya $match/shortcut '{"step": 9, "name": "shorter"}'
     send $maya $match/release '{"step": 10}'
 
+The reply says "It stopped 1.4 cm from the jack.", and Sam is up.
+
+### Requests
 A visit also has `id`, `stage`, `players`, `end`, `ends`, `score`, `winner` and `recent_throws`. The
 stage is `inviting`, `called_off`, `playing`, `forfeited` or `finished`.
 
@@ -147,7 +176,7 @@ Once a throw is ready, by a shortcut or by the seven choices, these adjust it:
 | `shorter`, `longer` | 10 cm | Unless that leaves 0.6 m to 13.0 m |
 | `softness` | Soft becomes medium, medium becomes hard, and hard becomes soft | Always |
 
-A throw takes 40 adjustments at most, not counting any that were taken back. At 40 the list is empty,
+A throw takes 40 of these adjustments at most, not counting any that were taken back. At 40 the list is empty,
 and the player can still go back or release. It's also empty partway through the seven choices.
 
 ### Names
