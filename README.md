@@ -202,119 +202,52 @@ The rules don't stop every name that could mislead. "you and sam" and "red 1" ca
 ## How it's checked
 
 ### Proved
-The proofs don't rule out a request that crashes or never ends, and they trust the server library to
-store what it's given. Three more jobs are only tested:
-- **The roll.** The rules below take it on trust where the balls stop, and where the court's lines are.
-- **The words.** Where a rule is about a label or a sentence, the proof doesn't show that its words
-  describe the throw, the distance or the score correctly.
-- **The routes, in the first five groups.** Those prove the game's own rules, and not that each route
-  passes a request on correctly and saves the result.
+`stet prove` shows that these hold for every input. The proofs trust the server library to store what
+it's given, and don't rule out a request that crashes or never ends.
 
-**Choosing and releasing**
-- One person is up at a time, and they hold a player's seat on the side whose turn it is. They and
-  their own assistant may choose, take a shortcut and go back, and nobody else.
-  Going back exactly undoes a choice.
-- A release succeeds exactly when the player who's up asks for it, at the current step, with a
-  throw ready. The prepared throw is rolled from their box, among all that's on the court, and the
-  next throw starts from no choices.
-- Any change to the prepared throw or the court moves the step on. Choosing, taking a shortcut, going
-  back and releasing all need the request to quote the current step, and change nothing if they're
-  refused.
-- For all four, anyone but the player who's up and their assistant gets `not_your_turn`, and those two
-  get `old_step` at any step but the current one. At that one, an assistant's release gets
-  `only_the_player`.
-- The menu has that step, and offers just the presses that would be accepted. The throw that it reads
-  back is the one that a release would roll.
+Of the game's own code:
+- Only the player who's up and their assistant can choose, take a shortcut or go back. Only the player
+  can release, and that rolls the prepared throw from their box.
+- A press counts only at the current step, and one that's refused changes nothing. A menu offers just
+  the presses that would be accepted.
+- A shortcut never throws, and an adjustment changes one thing by one notch. Going back exactly undoes
+  a choice or a shortcut.
+- The side that lies farther away throws next, and a side with no balls is skipped.
+- Each end is scored once, with a point for each ball that's closer than the opponent's nearest. The
+  winner of a finished match has more points.
+- If the balls lie past the throwing line and don't overlap, a roll leaves none overlapping. The
+  distance between two that don't overlap is right to the millimetre.
+- Stopping assisting changes nobody's seat, throw, turn or score.
+- An outsider who names a match is refused as if it didn't exist, and a list holds only matches that
+  the caller is in. To anyone but the player who's up and their assistant, a prepared throw makes no
+  difference to a visit, a list's entry or how a press is refused.
 
-**Shortcuts**
-- A shortcut changes only the prepared throw and the step, so it never throws. One press of back then
-  gives the menu that there was before, but for its step.
-- It makes ready the throw that its label gives. A release rolls that throw in the same way whether it
-  came from a shortcut or from the lists.
-- Each adjustment changes one thing by one notch. It's offered exactly when a throw is ready, fewer
-  than 40 adjustments stand, and it stays within the limits. Partway through the choices, nothing is
-  offered.
-- `last` is the player's own latest throw among the 26 that a match keeps. That 26 is always enough is
-  only tested. So are the throws that `jack` and `knock` make, and when `knock` is offered.
+Of every route, including any that's added later:
+- An outsider can't change a match, and one that has begun can't be called off.
+- Nobody else can take your seat, accept for you, remove you, or name your assistant or your usual one.
+- Only the player who's up or their assistant can change a prepared throw, and it never passes to
+  another player. The court and the score change only when that player releases it.
+- You start a match with no assistant but your usual one, and never with an opponent.
+- Someone who stops assisting you is then not your usual assistant. No other change to a usual
+  assistant is saved along with a change to a match.
+- Nobody joins with a password until their name has passed the check on names, and deleting an account
+  always tells the server library to ask for the password.
 
-**Turns and the score**
-- The side that lies farther away throws next, a side with no balls is skipped, and a throw uses up
-  one of the throwing side's balls. If the teammate who's due has left, the next one is up. Who is
-  due, and which side throws the first ball after the jack, are only tested.
-- After a throw, each ball lies where the roll left it, and a jack that was knocked out of play is
-  on the cross or in front of it.
-- Each end is scored once, on the court that its last ball left. The `score` in a visit or a list is
-  one point for each ball on those courts that's closer than the opponent's nearest, and the `winner`
-  of a finished match has more points.
-- The distances that decide turns and points are right to the millimetre, for balls that don't
-  overlap. A roll leaves none overlapping if none did before it, and all were past the throwing line.
-  That every court in a match is like that is only tested.
-
-**Stopping assisting**
-- It succeeds exactly when the caller assists someone in the match, and otherwise changes nothing.
-  Each player whom they assisted is left with no assistant, and no other seat or assistant changes.
-- The stage, the court, the score, the turn, the step and the prepared throw stay as they were.
-- The only throw that they may then prepare is their own. With no seat or invitation, they're an
-  outsider.
-
-**Usual assistants**
-- You can clear your usual assistant, or name any other member. That changes nobody else's, and a
-  refusal changes nothing. Finding a member by name is only tested.
-- Naming or clearing one changes no match, and lets nobody into one.
-- Once their account is deleted, they no longer count as your usual assistant.
-- When you create a match or accept an invitation, your usual assistant comes in with you, unless
-  they're named on the other side. Accepting lets nobody else in. That those two requests look up your
-  usual assistant, and don't leave them out, is only tested.
-
-**Every route, including any that's added later.** These are rules about each save, and are also
-checked as it's made.
-- An outsider can't change a match, and it isn't deleted while another player is in it.
-- A new match is unplayed, and seats only its host. A seat never passes to someone else. Only its own
-  person can accept it, give it up or name its assistant, though an assistant may step down.
-- Nobody but you can choose your usual assistant, and it's never yourself. Only you or that assistant
-  can clear it. That the assistant has to stop assisting you, or delete their account, to do so isn't
-  proved.
-- Someone who stops assisting you in a match, or leaves it while assisting you, is then not your usual
-  assistant. That's the only change to a usual assistant that can be saved along with a change to a
-  match.
-- A player starts with no assistant but their usual one, and never with someone from the other side.
-- A match that has begun can't be called off.
-- Only the player who's up or their assistant can change a prepared throw, or move the step on. The
-  step never goes back, and a prepared throw never passes to another player.
-- Only the player who's up can change the court or the score, and only by using up a throw that was
-  already complete. So a last choice never throws by itself. The new court and score are exactly that
-  throw's, which is proved but not checked again at the save.
-
-**Joining and deleting an account**
-- No route signs someone up with a password unless their name has passed the check on names. Which
-  names it refuses, and that older members can still log in, are only tested.
-- `DELETE /me` tells the server library to ask for the password, however recent the login. That the
-  library then refuses a wrong or missing one is only tested.
-
-**What stays hidden**
-- An outsider who names a match is refused just as if it didn't exist, and a list holds only matches
-  that the caller is in. Someone who is only a guest's usual assistant is an outsider.
-- For anyone but the player who's up and their assistant, the choices and shortcuts make no difference
-  to a visit, to a list's entry, or to how a press is refused. The step in a later menu does tell how
-  many presses were made.
-- These proofs stop at the requests that src/privacy.stet lists, and at a reply's value before it's
-  written as JSON. They trust each handler to pass the real caller, and say nothing of timing. The
-  rest, including a list's pages, is tested by running the server with and without the secret, and
-  comparing its replies on every route. A repeated `idempotency-key` is answered before the handler
-  runs, and that it shows nothing of the match is only tested.
-
-### Checked by the compiler
-The game's code can't read a clock or a random number, so time can't affect a throw. Only the
-release route can throw, and only src/accounts.stet can remove an account.
-
-### Checked as it runs
-The limit on a member's matches is checked at every save.
+The compiler also checks that the game's code can't read a clock or a random number, so time can't
+affect a throw.
 
 ### Only tested
-Besides what's named above:
-- that a blow passes through touching balls, and keeps its momentum
-- the descriptions and hints, and that each option means what its label says
-- which invitations are valid, and that a list leaves out none of the caller's matches
-- accounts, and taking a deleted one out of its matches and the stored usual assistants
-- that changes survive crashes and races
-- that data which was stored before there were shortcuts or usual assistants carries on
+`stet test --scripts` tries these on examples and generated inputs.
+- **The roll.** The tests check where the balls stop, where the lines are, that a blow passes through
+  touching balls, and that no court in a match has an overlap.
+- **The words.** They check that descriptions, labels and hints are true of the court and the throw.
+- **The finer rules of play.** They check which teammate is due, who throws the first ball, which
+  invitations are valid, and the throws that `jack`, `knock` and `last` make.
+- **The routes.** They check that each passes on the right caller and inputs, such as your usual
+  assistant, and saves the result, and that a list leaves out none of your matches.
+- **The replies as they're sent.** They check that the JSON, a list's pages and a repeated
+  `idempotency-key` give away nothing that's hidden. Nothing checks what a reply's timing gives away.
+- **Accounts.** They check which names can join, finding a member by name, logging in, that a wrong
+  password deletes nothing, and that a deleted account is taken out of everything.
+- **Stored data.** They check that changes survive crashes and races, that older data still opens, and
+  the limit on a member's matches, which the server enforces at every save.
