@@ -220,13 +220,14 @@ Of the game's own code:
 - Stopping assisting changes nobody's seat, throw, turn or score.
 - An outsider who names a match is refused as if it didn't exist, and a list holds only matches that
   the caller is in. To anyone but the player who's up and their assistant, a prepared throw makes no
-  difference to a visit, a list's entry or how a press is refused.
+  difference to a visit, a list's entry or how a press is refused. This covers the requests that
+  src/privacy.stet lists.
 
 Of every route, including any that's added later:
 - An outsider can't change a match, and one that has begun can't be called off.
 - Nobody else can take your seat, accept for you, remove you, or name your assistant or your usual one.
 - Only the player who's up or their assistant can change a prepared throw, and it never passes to
-  another player. The court and the score change only when that player releases it.
+  another player. The court and the score change only when the player who's up releases it.
 - You start a match with no assistant but your usual one, and never with an opponent.
 - Someone who stops assisting you is then not your usual assistant. No other change to a usual
   assistant is saved along with a change to a match.
